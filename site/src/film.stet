@@ -63,7 +63,7 @@ pub fn Film.drained(self, lowest: Side) -> Film {
     if @patches[i].thickness > 1 { result.patches[i].thickness > 0 }
   }
 
-  var patches = @patches
+  var patches = copy @patches
   for from, patch in @patches {
     invariant every i in 0..@patches.size {
       patches[i].thickness
