@@ -44,10 +44,13 @@ h1 em {
 
 main {
   display: grid;
+  grid-template: "stage" 1fr "turns" auto;
+  gap: 0.75rem 1.5rem;
 }
 
 .stage {
   position: relative;
+  grid-area: stage;
   min-height: 18rem;
   overflow: hidden;
   border: 1px solid var(--edge);

@@ -1,7 +1,6 @@
 // The large canvas, where the player's wand is.
 import browser
 import ./brush { begin_picture }
-import ./layout { angle_for }
 import ./marks { paint_numbers }
 import ./play
 import ./wand { new_sheet }
@@ -25,15 +24,18 @@ fn animate(canvas: HTMLCanvasElement) {
   pen = canvas.get_context("2d") else return
   sheet = new_sheet()
   loop {
-    now = await Window.next_frame()
-    thicknesses = play.game.film.patches.map(patch => F64(patch.thickness))
-    angle = angle_for(play.level.shape, play.game.lowest)
-    begin_picture(pen, span)
-    play.wand.shade(sheet, thicknesses, now / 1000.0)
-    play.wand.paint_film(pen, sheet.canvas, angle)
-    play.wand.paint_handle(pen, angle)
-    play.wand.paint_frame(pen, angle)
-    play.wand.paint_beads(pen, angle, play.game.lowest)
-    paint_numbers(pen, play.wand.layout, angle, thicknesses, 0.36)
+    _ = await Window.next_frame()
+    play.wand.shade(sheet, play.pose.thicknesses, play.pose.seconds)
+    paint(pen, sheet.canvas)
   }
+}
+
+fn paint(pen: CanvasRenderingContext2D, sheet: OffscreenCanvas) {
+  angle = play.pose.angle
+  begin_picture(pen, span)
+  play.wand.paint_film(pen, sheet, angle)
+  paint_numbers(pen, play.wand.layout, angle, play.pose.thicknesses, 0.36)
+  play.wand.paint_handle(pen, angle)
+  play.wand.paint_frame(pen, angle)
+  play.wand.paint_beads(pen, angle, play.game.lowest)
 }

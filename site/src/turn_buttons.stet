@@ -1,0 +1,40 @@
+// A button for each side that can be brought down.
+import icons { Icon }
+import ./play
+import ./shape { Shape }
+
+// The buttons run from left to right in the order that their sides do on the screen.
+table turns_of(shape: Shape) -> List<Int> {
+  :square => [-1, 2, 1]
+  :round  => [-1, -2, 3, 2, 1]
+}
+
+pub view TurnButtons() {
+  <div class="turns" role="group" aria-label="Turn the wand">
+    for notches in turns_of(play.level.shape) { <TurnButton notches={notches}/> }
+  </div>
+}
+
+view TurnButton(notches: Int) {
+  live side = play.level.shape.side_after(play.game.lowest, notches)
+  live would_burst = play.game.would_burst(@side)
+  live degrees = notches.abs() * 360 / play.level.shape.side_count
+
+  <button
+    class.pops={@would_burst}
+    aria-label="Turn {@side.letter} down{if @would_burst { ", which pops the film" } else { "" }}"
+    disabled={not play.game.can_turn(@side)}
+    on.click={play.turn(@side)}
+  >
+    <strong>"{@side.letter} down"</strong>
+    <small>
+      if @would_burst {
+        <Icon name={icons.triangle_alert}/>
+        "pops"
+      } else {
+        <Icon name={if notches < 0 { icons.rotate_ccw } else { icons.rotate_cw }}/>
+        "{@degrees}°"
+      }
+    </small>
+  </button>
+}
