@@ -6,6 +6,7 @@
   --font-heading: "Iowan Old Style", Palatino, Georgia, serif;
   --radius: 0.75rem;
   --panel: #ffffff0b;
+  --soft-text: #bfb9dc;
   --edge: #ffffff1c;
 }
 
@@ -44,7 +45,12 @@ h1 em {
 
 main {
   display: grid;
-  grid-template: "stage" 1fr "turns" auto;
+  grid-template:
+    "stage heading" auto
+    "stage target" minmax(11rem, 1fr)
+    "stage counts" auto
+    "turns key" auto
+    / minmax(0, 1fr) minmax(18rem, 31%);
   gap: 0.75rem 1.5rem;
 }
 
@@ -61,8 +67,51 @@ main {
     radial-gradient(circle, #2e2760, #17132e 75%);
 }
 
-#film {
+canvas {
   position: absolute;
+  inset: 0;
   width: 100%;
   height: 100%;
+}
+
+.target {
+  position: relative;
+  grid-area: target;
+  margin: 0;
+  border: 1px solid var(--edge);
+  border-radius: 1.25rem;
+  background: var(--panel);
+}
+
+.target canvas {
+  top: 0.7rem;
+  height: calc(100% - 0.7rem);
+}
+
+.target figcaption {
+  margin: 0.4rem 0 0;
+  color: var(--soft-text);
+  font-size: 0.7rem;
+  letter-spacing: 0.12em;
+  text-align: center;
+  text-transform: uppercase;
+}
+
+@media (width < 44rem) {
+  .page {
+    gap: 0.25rem;
+    padding: 0.5rem 0.75rem 1rem;
+  }
+
+  main {
+    grid-template:
+      "heading target" minmax(9.25rem, auto)
+      "stage stage" min(88vw, 28rem)
+      "turns turns" auto
+      "counts counts" auto
+      "key key" auto
+      / minmax(0, 1fr) 9rem;
+    align-content: start;
+    gap: 0.6rem;
+  }
 }

@@ -1,5 +1,5 @@
 import test_tabs { css, wait }
-import ./screen { colors_on, film_colors, open_game }
+import ./screen { color_on, colors_on, film_colors, open_game }
 
 with test_tabs
 
@@ -26,5 +26,28 @@ test "with reduced motion, a turn shows at once" {
   tab.set_reduced_motion(true)
   tab.click("Turn C down")
   wait(400ms)
-  expect colors_on(tab, css("#film"), 2.56) == "222 333 444"
+  expect colors_on(tab, css("#film")) == "222 333 444"
+}
+
+test "the target turns with the wand, and the counts follow the game" {
+  tab = open_game()
+  expect colors_on(tab, css("#target")) == "234 234 234"
+  expect tab.texts(css(".counts dd")) == ["3/9", "0", "1"]
+  tab.click("Turn D down")
+  wait(3s)
+  expect colors_on(tab, css("#target")) == "444 333 222"
+  expect tab.name_of(css("#target")) == "The target. Its columns are 4 3 2, 4 3 2, 4 3 2."
+  tab.click("Turn A down")
+  expect tab.texts(css(".counts dd")) == ["2/9", "2", "1"]
+}
+
+test "a patch wears a chip of the color that it needs" {
+  tab = open_game()
+  wait(1s)
+  expect [-0.518, 0.708].map(x => color_on(tab, css("#film"), x, -0.135)) == ["2", "4"]
+}
+
+test "the key gives each color's number" {
+  expect open_game().texts(css(".color-key li"))
+    == ["1 black", "2 gold", "3 magenta", "4 green", "5 blue", "6+ pearl"]
 }

@@ -3,11 +3,14 @@ import browser
 import math { tau }
 import ./point { Point }
 
-// How many screen pixels one unit takes, in a box whose shorter side shows `span` units.
-pub fn unit_size(width: F64, height: F64, span: F64) -> F64 { min(width, height) / span }
+// How many units a canvas's shorter side shows. It leaves room for a square wand's corners to turn.
+const span = 2.56
+
+// How many screen pixels one unit takes.
+pub fn unit_size(width: F64, height: F64) -> F64 { min(width, height) / span }
 
 // Wipes the canvas, gives it the screen's resolution, and puts the origin in its middle.
-pub fn begin_picture(pen: CanvasRenderingContext2D, span: F64) {
+pub fn begin_picture(pen: CanvasRenderingContext2D) {
   canvas = pen.canvas
   width = (F64(canvas.client_width) * window.device_pixel_ratio).round()
   height = (F64(canvas.client_height) * window.device_pixel_ratio).round()
@@ -16,7 +19,7 @@ pub fn begin_picture(pen: CanvasRenderingContext2D, span: F64) {
 
   pen.reset_transform()
   pen.clear_rect(0, 0, width, height)
-  unit = unit_size(width, height, span)
+  unit = unit_size(width, height)
   pen.set_transform(unit, 0, 0, unit, width / 2.0, height / 2.0)
   pen.line_cap = :round
   pen.line_join = :round

@@ -1,7 +1,9 @@
 // Paints what's written on the film. It all stays upright as the wand turns.
 import browser
-import ./brush { write }
+import ./brush { disc, stroke, write }
+import ./film { Thickness }
 import ./layout { Layout }
+import ./point { Point }
 import ./spectrum { band_of }
 
 // Each color carries its number. `size` is a share of a patch's width.
@@ -15,5 +17,24 @@ pub fn paint_numbers(
   for patch, center in layout.centers {
     units = thicknesses[patch].round().to_int_clamped()
     write(pen, "{units}", center.turned(angle), layout.pitch * size, band_of(units).ink)
+  }
+}
+
+// A patch that doesn't match yet wears a small chip of the color that it needs.
+pub fn paint_chips(
+  pen: CanvasRenderingContext2D,
+  layout: Layout,
+  angle: F64,
+  thicknesses: [F64],
+  target: [Thickness],
+) {
+  for patch, center in layout.centers {
+    if thicknesses[patch].round() == F64(target[patch]) { continue }
+    band = band_of(target[patch])
+    place = center.turned(angle).plus(Point { x: 0.24, y: -0.22 }.times(layout.pitch))
+    radius = 0.025 + layout.pitch * 0.065
+    disc(pen, place, radius, band.fill)
+    stroke(pen, "#ffffff", 0.008)
+    write(pen, band.units, place, radius * 1.4, band.ink)
   }
 }

@@ -9,23 +9,23 @@ pub fn open_game() -> BrowserTab {
   tab
 }
 
-// Where a point of the wand's layout is on a canvas whose shorter side shows `span` units.
-pub fn place_on(tab: BrowserTab, canvas: Str, span: F64, x: F64, y: F64) -> (F64, F64) {
+// Where a point of the wand's layout is on a canvas.
+pub fn place_on(tab: BrowserTab, canvas: Str, x: F64, y: F64) -> (F64, F64) {
   box = tab.bounding_box(canvas)
-  unit = min(box.width, box.height) / span
+  unit = min(box.width, box.height) / 2.56
   (box.width / 2.0 + x * unit, box.height / 2.0 + y * unit)
 }
 
 // The colors of a wand of three by three patches, as rows of thicknesses. Each is read just beside
 // its number.
-pub fn colors_on(tab: BrowserTab, canvas: Str, span: F64) -> Text {
+pub fn colors_on(tab: BrowserTab, canvas: Str) -> Text {
   offsets = [-0.613, 0.0, 0.613]
-  offsets.map(y => offsets.map(x => color_on(tab, canvas, span, x - 0.12, y)).join("")).join(" ")
+  offsets.map(y => offsets.map(x => color_on(tab, canvas, x - 0.12, y)).join("")).join(" ")
 }
 
 // A thickness, or "-" where nothing is painted, or "?" for a color that isn't in the key.
-pub fn color_on(tab: BrowserTab, canvas: Str, span: F64, x: F64, y: F64) -> Text {
-  (left, top) = place_on(tab, canvas, span, x, y)
+pub fn color_on(tab: BrowserTab, canvas: Str, x: F64, y: F64) -> Text {
+  (left, top) = place_on(tab, canvas, x, y)
   color = tab.color_at(canvas, left, top)
   if color.a == 0 { return "-" }
   if thickness_seen(color.r, color.g, color.b) is some(units) { "{units}" } else { "?" }
@@ -34,5 +34,5 @@ pub fn color_on(tab: BrowserTab, canvas: Str, span: F64, x: F64, y: F64) -> Text
 // The film's colors, once it has had time to come to rest.
 pub fn film_colors(tab: BrowserTab) -> Text {
   wait(3s)
-  colors_on(tab, css("#film"), 2.56)
+  colors_on(tab, css("#film"))
 }

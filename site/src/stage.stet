@@ -1,13 +1,10 @@
 // The large canvas, where the player's wand is.
 import browser
 import ./brush { begin_picture }
-import ./marks { paint_numbers }
+import ./marks { paint_chips, paint_numbers }
 import ./play
 import ./wand { new_sheet }
 import ./words { columns_in_words }
-
-// This leaves room for a square wand's corners as it turns.
-const span = 2.56
 
 pub view Stage() {
   live columns = columns_in_words(play.wand.layout, play.game.lowest, play.game.film.thicknesses())
@@ -32,10 +29,11 @@ fn animate(canvas: HTMLCanvasElement) {
 
 fn paint(pen: CanvasRenderingContext2D, sheet: OffscreenCanvas) {
   angle = play.pose.angle
-  begin_picture(pen, span)
+  begin_picture(pen)
   play.wand.paint_film(pen, sheet, angle)
   paint_numbers(pen, play.wand.layout, angle, play.pose.thicknesses, 0.36)
   play.wand.paint_handle(pen, angle)
   play.wand.paint_frame(pen, angle)
+  paint_chips(pen, play.wand.layout, angle, play.pose.thicknesses, play.game.target)
   play.wand.paint_beads(pen, angle, play.game.lowest)
 }

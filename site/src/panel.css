@@ -1,0 +1,67 @@
+.heading {
+  grid-area: heading;
+}
+
+.heading > * {
+  margin: 0;
+}
+
+h2 {
+  font-size: clamp(1.4rem, 4vw, 2.1rem);
+  line-height: 1.25;
+}
+
+.tip {
+  color: var(--soft-text);
+  font-size: clamp(0.82rem, 2vw, 0.95rem);
+}
+
+.level-number,
+dt {
+  color: var(--soft-text);
+  font-size: 0.7rem;
+  letter-spacing: 0.12em;
+  text-transform: uppercase;
+}
+
+.counts {
+  display: flex;
+  grid-area: counts;
+  margin: 0;
+  text-align: center;
+}
+
+.counts > div {
+  flex: 1;
+}
+
+dd {
+  margin: 0;
+  font-size: 1.35rem;
+  font-variant-numeric: tabular-nums;
+  font-weight: 700;
+  line-height: 1.2;
+}
+
+.color-key {
+  display: flex;
+  grid-area: key;
+  gap: 0.25rem;
+  margin: 0;
+  padding: 0;
+  color: var(--soft-text);
+  font-size: 0.7rem;
+  text-align: center;
+}
+
+li {
+  display: grid;
+  flex: 1;
+  margin: 0;
+}
+
+b {
+  border: 1px solid #ffffff38;
+  border-radius: 0.5rem;
+  font-size: 0.95rem;
+}

@@ -1,0 +1,31 @@
+// What's written beside the wand.
+import ./levels { levels }
+import ./play
+import ./spectrum { Band }
+
+pub view LevelHeading() {
+  <div class="heading">
+    <p class="level-number">"Film {play.level_index + 1} of {levels.size}"</p>
+    <h2>{play.level.name}</h2>
+    <p class="tip">{play.level.tip}</p>
+  </div>
+}
+
+pub view Counts() {
+  <dl class="counts">
+    <div><dt>"Matching"</dt><dd>"{play.game.matched_count()}/{play.game.target.size}"</dd></div>
+    <div><dt>"Turns"</dt><dd>{play.game.turns}</dd></div>
+    <div><dt>"Par"</dt><dd>{play.level.par}</dd></div>
+  </dl>
+}
+
+pub view ColorKey() {
+  <ul class="color-key" aria-label="Colors, by units of thickness">
+    for band in Band.all {
+      <li>
+        <b style.background-color={band.fill} style.color={band.ink}>{band.units}</b>
+        " {band.name}"
+      </li>
+    }
+  </ul>
+}
