@@ -49,7 +49,8 @@ main {
     "stage heading" auto
     "stage target" minmax(11rem, 1fr)
     "stage counts" auto
-    "turns key" auto
+    "stage key" auto
+    "turns tools" minmax(4rem, auto)
     / minmax(0, 1fr) minmax(18rem, 31%);
   gap: 0.75rem 1.5rem;
 }
@@ -107,7 +108,8 @@ canvas {
     grid-template:
       "heading target" minmax(9.25rem, auto)
       "stage stage" min(88vw, 28rem)
-      "turns turns" auto
+      "turns turns" minmax(3.75rem, auto)
+      "tools tools" auto
       "counts counts" auto
       "key key" auto
       / minmax(0, 1fr) 9rem;

@@ -1,8 +1,8 @@
 // Colors Before the Pop: turn a soap film until its colors match a picture.
+import ./controls { Controls, Tools }
 import ./panel { ColorKey, Counts, LevelHeading }
 import ./stage { Stage }
 import ./target { Target }
-import ./turn_buttons { TurnButtons }
 
 view Page() {
   <div class="page dark">
@@ -11,7 +11,8 @@ view Page() {
       <LevelHeading/>
       <Target/>
       <div class="stage"><Stage/></div>
-      <TurnButtons/>
+      <Controls/>
+      <Tools/>
       <Counts/>
       <ColorKey/>
     </main>

@@ -44,7 +44,7 @@ test "the target turns with the wand, and the counts follow the game" {
 test "a patch wears a chip of the color that it needs" {
   tab = open_game()
   wait(1s)
-  expect [-0.518, 0.708].map(x => color_on(tab, css("#film"), x, -0.135)) == ["2", "4"]
+  expect [-0.518, 0.708].map(x => color_on(tab, css("#film"), x, 0.135)) == ["2", "4"]
 }
 
 test "the key gives each color's number" {

@@ -21,7 +21,7 @@ pub fn Level.dip(self) -> Game {
 pub const levels: List<Level> = [
   Level {
     name: "Sunset",
-    tip: "Liquid runs to the lowest side, and thick film is green. Which side needs it?",
+    tip: "Liquid runs to the lowest side. Turn the wand so that each patch matches its small chip.",
     shape: :square,
     pools: "aaa aaa aaa",
     start: "333 333 333",

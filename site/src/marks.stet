@@ -31,7 +31,7 @@ pub fn paint_chips(
   for patch, center in layout.centers {
     if thicknesses[patch].round() == F64(target[patch]) { continue }
     band = band_of(target[patch])
-    place = center.turned(angle).plus(Point { x: 0.24, y: -0.22 }.times(layout.pitch))
+    place = center.turned(angle).plus(Point { x: 0.24, y: 0.22 }.times(layout.pitch))
     radius = 0.025 + layout.pitch * 0.065
     disc(pen, place, radius, band.fill)
     stroke(pen, "#ffffff", 0.008)

@@ -7,6 +7,7 @@
 }
 
 h2 {
+  font-family: var(--font-heading);
   font-size: clamp(1.4rem, 4vw, 2.1rem);
   line-height: 1.25;
 }

@@ -36,3 +36,8 @@ pub fn film_colors(tab: BrowserTab) -> Text {
   wait(3s)
   colors_on(tab, css("#film"))
 }
+
+// Presses the buttons for some sides, such as "BD".
+pub fn turn(tab: BrowserTab, letters: Str) {
+  for letter in letters.chars { tab.click("Turn {letter} down") }
+}
