@@ -21,6 +21,9 @@ test "a turn that was warned of pops the film, and can be taken back" {
   tab.click("Turn D down, which pops the film")
   wait(2s)
   expect tab.texts(role(:alert)) == ["Pop! A patch drained to zero."]
+
+  // Only the zero is left, where the black patch was.
+  expect film_colors(tab) == "1-- --- ---"
   tab.click("Take it back")
   expect film_colors(tab) == "221 432 643"
 }

@@ -6,6 +6,8 @@ import ./layout { Layout }
 import ./point { Point }
 import ./spectrum { band_of }
 
+const alarm_color = "#ff9a9a"
+
 // Each color carries its number. `size` is a share of a patch's width.
 pub fn paint_numbers(
   pen: CanvasRenderingContext2D,
@@ -37,4 +39,10 @@ pub fn paint_chips(
     stroke(pen, "#ffffff", 0.008)
     write(pen, band.units, place, radius * 1.4, band.ink)
   }
+}
+
+pub fn paint_zero(pen: CanvasRenderingContext2D, center: Point, pitch: F64) {
+  disc(pen, center, pitch * 0.26, "#0d0b18")
+  stroke(pen, alarm_color, 0.014)
+  write(pen, "0", center, pitch * 0.34, alarm_color)
 }

@@ -10,7 +10,7 @@ import ./spectrum { color_at }
 pub const resolution = 224
 
 // Larger values give narrower fringes between patches.
-const sharpness = 4.6
+const sharpness = 7.0
 
 // Sines and colors are looked up, since every pixel needs them in every frame.
 const sine_steps = 1024
@@ -46,7 +46,7 @@ fn Shimmer.add_pixel(edit self, point: Point, film: Film, layout: Layout) {
   own = layout.nearest_patch(point)
   own_distance = point.distance_to(layout.centers[own]) / layout.pitch
   first_share = @shares.size
-  var total_weight = 0.0, clearance = 0.2
+  var total_weight = 0.0, clearance = 0.17
   for patch, center in layout.centers {
     distance = point.distance_to(center) / layout.pitch
     falloff = sharpness * (distance * distance - own_distance * own_distance)

@@ -14,10 +14,14 @@ test "the middle of every patch has its thickness's color, as the film swirls" {
   film = levels[each(0..levels.size)].dip().film
   layout = Layout(film)
   shimmer = Shimmer(film, layout)
-  for seconds in [0.0, 2.0, 86_400.0] {
+  for seconds in [0.0, 1.5, 3.0, 4.5, 6.0, 7.5, 9.0, 86_400.0] {
     bytes = shimmer.pixels(film.patches.map(patch => F64(patch.thickness)), seconds)
     for index, patch in film.patches {
       expect seen_at(bytes, layout.centers[index]) == patch.thickness
+      for quarter in 0..4 {
+        offset = Point { x: 0.2 * layout.pitch }.turned(F64(quarter) * tau / 4.0)
+        expect seen_at(bytes, layout.centers[index].plus(offset)) == patch.thickness
+      }
     }
   }
 }

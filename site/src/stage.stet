@@ -1,8 +1,7 @@
 // The large canvas, where the player's wand is.
 import browser
-import ./brush { begin_picture }
-import ./marks { paint_chips, paint_numbers }
 import ./play
+import ./scene { paint_scene }
 import ./wand { new_sheet }
 import ./words { columns_in_words }
 
@@ -23,17 +22,6 @@ fn animate(canvas: HTMLCanvasElement) {
   loop {
     _ = await Window.next_frame()
     play.wand.shade(sheet, play.pose.thicknesses, play.pose.seconds)
-    paint(pen, sheet.canvas)
+    paint_scene(pen, sheet.canvas)
   }
-}
-
-fn paint(pen: CanvasRenderingContext2D, sheet: OffscreenCanvas) {
-  angle = play.pose.angle
-  begin_picture(pen)
-  play.wand.paint_film(pen, sheet, angle)
-  paint_numbers(pen, play.wand.layout, angle, play.pose.thicknesses, 0.36)
-  play.wand.paint_handle(pen, angle)
-  play.wand.paint_frame(pen, angle)
-  paint_chips(pen, play.wand.layout, angle, play.pose.thicknesses, play.game.target)
-  play.wand.paint_beads(pen, angle, play.game.lowest)
 }
