@@ -9,21 +9,37 @@ import ./wand { Wand }
 pub var level_index = 0
 pub var game = levels[0].dip()
 pub var pose = Pose.at_rest(@game)
+
+// The side whose button the pointer or the focus is on.
+var aimed: Side? = none
 var history = History<Game>.new()
 
 pub live level = levels[@level_index]
 pub live wand = Wand(@level.dip().film)
 pub live can_undo = @history.can_undo()
+pub live previewed: Side? = if @aimed is some(side) and @game.can_turn(side) { side } else { none }
+
+pub fn aim(side: Side?) { @aimed = side }
 
 pub fn turn(side: Side) {
-  turned = @game.after(side) else return
-  @history.record(replace(edit @game, turned))
+  if @game.after(side) is some(turned) { step_to(turned) }
 }
 
-pub fn take_back() { @history.undo(edit @game) }
+fn step_to(take next: Game) {
+  @history.record(replace(edit @game, next))
+  let_go()
+}
+
+// Whatever the player was about to do no longer applies.
+pub fn let_go() { @aimed = none }
+
+pub fn take_back() {
+  @history.undo(edit @game)
+  let_go()
+}
 
 pub fn dip_again() {
-  if @game.turns > 0 { @history.record(replace(edit @game, @level.dip())) }
+  if @game.turns > 0 { step_to(@level.dip()) }
 }
 
 pub fn open_level(index: Int) {
@@ -31,6 +47,7 @@ pub fn open_level(index: Int) {
   @game = levels[index].dip()
   @pose = Pose.at_rest(@game)
   @history.clear()
+  let_go()
 }
 
 pub fn open_next_level() { open_level((@level_index + 1) % levels.size) }

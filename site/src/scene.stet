@@ -5,6 +5,7 @@ import ./effects { clip_hole, paint_bubbles, paint_spray }
 import ./marks { paint_chips, paint_numbers, paint_zero }
 import ./play
 import ./point { Point }
+import ./preview { paint_preview }
 import ./spectrum { band_of }
 
 pub fn paint_scene(pen: CanvasRenderingContext2D, sheet: OffscreenCanvas) {
@@ -29,13 +30,17 @@ pub fn paint_scene(pen: CanvasRenderingContext2D, sheet: OffscreenCanvas) {
 
 fn paint_film(pen: CanvasRenderingContext2D, sheet: OffscreenCanvas) {
   play.wand.paint_film(pen, sheet, play.pose.angle)
-  paint_numbers(pen, play.wand.layout, play.pose.angle, play.pose.thicknesses, 0.34)
+  if play.previewed is some(side) and play.pose.has_drained(play.game) {
+    paint_preview(pen, play.wand.layout, play.pose.angle, play.game.film, side)
+  } else {
+    paint_numbers(pen, play.wand.layout, play.pose.angle, play.pose.thicknesses, 0.34)
+  }
 }
 
 fn paint_wirework(pen: CanvasRenderingContext2D) {
   play.wand.paint_handle(pen, play.pose.angle)
   play.wand.paint_frame(pen, play.pose.angle)
-  play.wand.paint_beads(pen, play.pose.angle, play.game.lowest)
+  play.wand.paint_beads(pen, play.pose.angle, play.previewed else play.game.lowest)
 }
 
 // The film tears open at its first empty patch, and a zero is left wherever one ran out.

@@ -5,7 +5,7 @@ import ./helpers { thickness_seen }
 pub fn open_game() -> BrowserTab {
   tab = open_blank_tab()
   tab.visit("/")
-  tab.set_frame_rate(5)
+  tab.set_frame_rate(4)
   tab
 }
 
@@ -33,7 +33,7 @@ pub fn color_on(tab: BrowserTab, canvas: Str, x: F64, y: F64) -> Text {
 
 // The film's colors, once it has had time to come to rest.
 pub fn film_colors(tab: BrowserTab) -> Text {
-  wait(3s)
+  wait(2s)
   colors_on(tab, css("#film"))
 }
 

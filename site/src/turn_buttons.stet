@@ -24,6 +24,10 @@ view TurnButton(notches: Int) {
     class.pops={@would_burst}
     aria-label="Turn {@side.letter} down{if @would_burst { ", which pops the film" } else { "" }}"
     disabled={not play.game.can_turn(@side)}
+    on.pointermove={play.aim(@side)}
+    on.pointerleave={play.aim(none)}
+    on.focus={play.aim(@side)}
+    on.blur={play.aim(none)}
     on.click={play.turn(@side)}
   >
     <strong>"{@side.letter} down"</strong>

@@ -1,0 +1,32 @@
+import test_tabs { BrowserTab, css, wait }
+import ./screen { color_on, film_colors, open_game, turn }
+
+with test_tabs
+
+// An arrowhead is white, which is nearest to pearl.
+fn has_arrow(tab: BrowserTab, x: F64, y: F64) -> Bool { color_on(tab, css("#film"), x, y) == "6" }
+
+test "pointing at a turn shows where the liquid would go, and changes nothing" {
+  tab = open_game()
+  tab.hover("Turn B down")
+  wait(400ms)
+  expect has_arrow(tab, 0.331, 0.0) and not has_arrow(tab, 0.0, -0.331)
+  tab.focus("Turn C down")
+  wait(400ms)
+  expect has_arrow(tab, 0.0, -0.331) and not has_arrow(tab, 0.331, 0.0)
+  tab.hover(css("h1"))
+  expect film_colors(tab) == "333 333 333"
+  expect not has_arrow(tab, 0.0, -0.331)
+}
+
+test "a preview marks the patch that would run out" {
+  tab = open_game()
+  turn(tab, "DA")
+  wait(2s)
+  (left, top) = screen.place_on(tab, css("#film"), 0.613 + 0.159, -0.613)
+  expect tab.color_at(css("#film"), left, top).r < 100
+  tab.hover("Turn D down, which pops the film")
+  wait(400ms)
+  ring = tab.color_at(css("#film"), left, top)
+  expect (ring.r, ring.g, ring.b) == (255, 154, 154)
+}
