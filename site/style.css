@@ -75,6 +75,16 @@ canvas {
   height: 100%;
 }
 
+#film {
+  cursor: grab;
+  touch-action: none;
+  user-select: none;
+}
+
+#film:active {
+  cursor: grabbing;
+}
+
 .target {
   position: relative;
   grid-area: target;

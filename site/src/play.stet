@@ -1,7 +1,9 @@
 // The level that's being played, and all that a player can do to it.
 import extra/undo { History }
 import ./game { Game }
+import ./grip { Grip }
 import ./levels { levels }
+import ./point { Point }
 import ./pose { Pose }
 import ./shape { Side }
 import ./wand { Wand }
@@ -12,14 +14,30 @@ pub var pose = Pose.at_rest(@game)
 
 // The side whose button the pointer or the focus is on.
 var aimed: Side? = none
+var grip: Grip? = none
 var history = History<Game>.new()
 
 pub live level = levels[@level_index]
 pub live wand = Wand(@level.dip().film)
 pub live can_undo = @history.can_undo()
-pub live previewed: Side? = if @aimed is some(side) and @game.can_turn(side) { side } else { none }
+live chosen = if @grip is some(grip) { grip.chosen_side(@level.shape) } else { @aimed }
+pub live previewed: Side? = if @chosen is some(side) and @game.can_turn(side) { side } else { none }
 
 pub fn aim(side: Side?) { @aimed = side }
+
+pub fn grab(pointer: Int, point: Point) {
+  if @grip is none and @game.outcome() == :playing { @grip = Grip(pointer, point, @pose.angle) }
+}
+
+pub fn drag(pointer: Int, point: Point) {
+  if edit @grip is some(grip) and grip.pointer == pointer { grip.move_to(point) }
+}
+
+pub fn release(pointer: Int) {
+  if @grip?.pointer != pointer { return }
+  if @chosen is some(side) { turn(side) }
+  let_go()
+}
 
 pub fn turn(side: Side) {
   if @game.after(side) is some(turned) { step_to(turned) }
@@ -31,7 +49,10 @@ fn step_to(take next: Game) {
 }
 
 // Whatever the player was about to do no longer applies.
-pub fn let_go() { @aimed = none }
+pub fn let_go() {
+  @aimed = none
+  @grip = none
+}
 
 pub fn take_back() {
   @history.undo(edit @game)
@@ -58,9 +79,10 @@ task chase_the_game {
     now = await Window.next_frame()
     if Window.matches_media("(prefers-reduced-motion: reduce)") {
       @pose = Pose.at_rest(@game)
+      if @grip is some(grip) { @pose.angle = grip.angle }
     } else {
       // A hidden tab gets no frames, so a long gap counts as a short one.
-      @pose.advance(@game, min(now - last_frame, 250.0) / 1000.0)
+      @pose.advance(@game, min(now - last_frame, 250.0) / 1000.0, held_at: @grip?.angle)
     }
 
     last_frame = now

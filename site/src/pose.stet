@@ -25,9 +25,11 @@ pub fn Pose.at_rest(game: Game) -> Pose {
   }
 }
 
-pub fn Pose.advance(edit self, game: Game, seconds: F64) {
+// While a hand holds the wand at some angle, it stays there.
+pub fn Pose.advance(edit self, game: Game, seconds: F64, held_at: F64? = none) {
   @seconds += seconds
-  left_to_turn = shortest_turn(@angle, angle_for(game.film.shape, game.lowest))
+  @angle = held_at else @angle
+  left_to_turn = shortest_turn(@angle, held_at else angle_for(game.film.shape, game.lowest))
   @angle += left_to_turn * eased(turn_rate, seconds)
 
   // The liquid starts to run once the new side is nearly down.

@@ -41,3 +41,5 @@ pub fn film_colors(tab: BrowserTab) -> Text {
 pub fn turn(tab: BrowserTab, letters: Str) {
   for letter in letters.chars { tab.click("Turn {letter} down") }
 }
+
+pub fn turns_taken(tab: BrowserTab) -> Text { tab.texts(css(".counts dd"))[1] }

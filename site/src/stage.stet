@@ -1,6 +1,8 @@
 // The large canvas, where the player's wand is.
 import browser
+import ./brush { unit_size }
 import ./play
+import ./point { Point }
 import ./scene { paint_scene }
 import ./wand { new_sheet }
 import ./words { columns_in_words }
@@ -12,8 +14,25 @@ pub view Stage() {
     id="film"
     role="img"
     aria-label="The film, with side {play.game.lowest.letter} lowest. Its columns are {@columns}."
+    on.pointerdown={if event.button == 0 { play.grab(event.id, point_of(event)) }}
+    on.pointermove={play.drag(event.id, point_of(event))}
+    on.pointerup={play.release(event.id)}
+    on.pointercancel={play.let_go()}
     on.mount={await animate(element)}
   ></canvas>
+}
+
+// A release is never reported if it comes while a menu or another window has the pointer.
+task let_go_when_interrupted {
+  loop {
+    await Window.wait_for(["blur", "contextmenu"])
+    play.let_go()
+  }
+}
+
+fn point_of(event: PointerEvent) -> Point {
+  from_middle = Point { x: event.x - event.width / 2.0, y: event.y - event.height / 2.0 }
+  from_middle.times(1.0 / unit_size(event.width, event.height))
 }
 
 fn animate(canvas: HTMLCanvasElement) {
