@@ -108,6 +108,31 @@ canvas {
   text-transform: uppercase;
 }
 
+.stars {
+  color: #f8c445;
+  font-size: 1.2em;
+  letter-spacing: 0.08em;
+}
+
+dialog {
+  width: min(47rem, 100vw - 1.5rem);
+  max-width: none;
+  border: 1px solid var(--edge);
+  background: #1b1738;
+}
+
+dialog header {
+  display: flex;
+  align-items: center;
+  justify-content: space-between;
+}
+
+dialog h2 {
+  margin: 0;
+  font-family: var(--font-heading);
+  font-size: 1.6rem;
+}
+
 @media (width < 44rem) {
   .page {
     gap: 0.25rem;

@@ -1,10 +1,11 @@
 // The strip under the wand, and the buttons that take turns back.
 import icons { Icon }
 import ./play
+import ./stars { Stars }
 import ./turn_buttons { TurnButtons }
 
 // The ending is announced once the picture has caught up with it.
-pub view Controls() {
+pub view Controls(on.next) {
   if play.pose.seconds_since_end is none or play.game.outcome() == :playing {
     <TurnButtons/>
   } else if play.game.outcome() == :burst {
@@ -12,10 +13,22 @@ pub view Controls() {
       "A patch drained to zero."
     </Ending>
   } else {
-    <Ending title="Matched!" button="Next film" on.go={play.open_next_level()}>
-      "It took {play.game.turns.with_noun("turn", "turns")}."
-    </Ending>
+    <Matched on.next={on.next()}/>
   }
+}
+
+view Matched(on.next) {
+  live wasted = play.effort.turns - play.level.par
+
+  <Ending
+    title="Matched!"
+    button={if play.is_last_level { "See all films" } else { "Next film" }}
+    on.go={on.next()}
+  >
+    <Stars count={play.stars}/>
+    if @wasted > 0 { " {@wasted.with_noun("turn", "turns")} wasted" } else { " No turn wasted" }
+    if play.effort.had_hint { ", with a hint." } else { ", and no hint." }
+  </Ending>
 }
 
 view Ending(title: Str, button: Str, on.go, children: view()) {

@@ -8,7 +8,7 @@ test "matching the target wins, and leads to the next film" {
   turn(tab, "B")
   expect tab.is_disabled("Turn A down")
   wait(2s)
-  expect tab.texts(role(:alert)) == ["Matched! It took 1 turn."]
+  expect tab.texts(role(:alert)) == ["Matched! ★★★ No turn wasted, and no hint."]
   expect tab.is_focused("Next film")
   tab.click("Next film")
   expect tab.is_visible("Film 2 of 18") and tab.is_visible("Ribbons") and tab.is_disabled("Undo")

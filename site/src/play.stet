@@ -5,11 +5,14 @@ import ./grip { Grip }
 import ./levels { levels }
 import ./point { Point }
 import ./pose { Pose }
+import ./progress { Effort }
+import ./saved
 import ./shape { Side }
 import ./wand { Wand }
 
-pub var level_index = 0
-pub var game = levels[0].dip()
+pub var level_index = saved.current_level()
+pub var game = levels[@level_index].dip()
+pub var effort = Effort {}
 pub var pose = Pose.at_rest(@game)
 
 // The side whose button the pointer or the focus is on.
@@ -18,6 +21,8 @@ var grip: Grip? = none
 var history = History<Game>.new()
 
 pub live level = levels[@level_index]
+pub live is_last_level = @level_index == levels.size - 1
+pub live stars = @effort.stars(@level.par)
 pub live wand = Wand(@level.dip().film)
 pub live can_undo = @history.can_undo()
 live chosen = if @grip is some(grip) { grip.chosen_side(@level.shape) } else { @aimed }
@@ -40,7 +45,10 @@ pub fn release(pointer: Int) {
 }
 
 pub fn turn(side: Side) {
-  if @game.after(side) is some(turned) { step_to(turned) }
+  turned = @game.after(side) else return
+  step_to(turned)
+  @effort.turns += 1
+  if @game.outcome() == :matched { saved.record_match(@level, @stars) }
 }
 
 fn step_to(take next: Game) {
@@ -59,19 +67,25 @@ pub fn take_back() {
   let_go()
 }
 
+// After a match, this is a fresh try for stars. Otherwise it's a step that can be undone.
 pub fn dip_again() {
-  if @game.turns > 0 { step_to(@level.dip()) }
+  if @game.outcome() == :matched {
+    choose_level(@level_index)
+  } else if @game.turns > 0 {
+    step_to(@level.dip())
+  }
 }
 
-pub fn open_level(index: Int) {
+pub fn choose_level(index: Int) {
+  if index == @level_index and @game.outcome() == :playing { return }
+  saved.set_current_level(levels[index])
   @level_index = index
   @game = levels[index].dip()
   @pose = Pose.at_rest(@game)
+  @effort = Effort {}
   @history.clear()
   let_go()
 }
-
-pub fn open_next_level() { open_level((@level_index + 1) % levels.size) }
 
 task chase_the_game {
   var last_frame = await Window.next_frame()

@@ -1,0 +1,58 @@
+import test_tabs { role, wait }
+import ./screen { choose_film, open_game, turn, turns_taken }
+
+with test_tabs
+
+test "stars and the current film outlast a reload, and a worse result doesn't replace a better" {
+  set_time_limit(120s)
+  tab = open_game()
+  turn(tab, "B")
+  tab.click("Dip again")
+  turn(tab, "C")
+  tab.click("Undo")
+  turn(tab, "B")
+  wait(2s)
+  expect tab.texts(role(:alert)) == ["Matched! ★★☆ 1 turn wasted, and no hint."]
+  tab.click("Next film")
+  tab.reload()
+  expect tab.is_visible("Film 2 of 18")
+  tab.click("Films")
+  expect tab.is_visible("Sunset, 3 stars") and tab.is_visible("You have 3 of 54 stars.")
+}
+
+test "two tabs each keep their own film, and pool their stars" {
+  set_time_limit(120s)
+  (first, second) = (open_game(), open_game())
+  choose_film(second, "Daisy")
+  turn(second, "C")
+  turn(first, "B")
+  turn(second, "F")
+  first.click("Films")
+  expect first.is_visible("You have 6 of 54 stars.")
+}
+
+test "choosing the film that's under way goes back to it" {
+  tab = open_game()
+  turn(tab, "C")
+  choose_film(tab, "Sunset")
+  expect turns_taken(tab) == "1"
+}
+
+test "the last film leads to the gallery" {
+  set_time_limit(120s)
+  tab = open_game()
+  choose_film(tab, "Crown")
+  turn(tab, "DBDBAC")
+  wait(2s)
+  tab.click("See all films")
+  expect tab.is_visible("Crown, 3 stars")
+}
+
+test "a save that makes no sense starts from the first film" {
+  tab = open_game()
+  tab.store(:local, "progress", each(`{"best":{"Sunset":9}}`, `{"current_level":"Gone"}`))
+  tab.reload()
+  expect tab.is_visible("Film 1 of 18")
+  tab.click("Films")
+  expect tab.is_visible("You have 0 of 54 stars.")
+}
