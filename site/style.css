@@ -50,6 +50,7 @@ main {
     "stage target" minmax(11rem, 1fr)
     "stage counts" auto
     "stage key" auto
+    "stage advice" auto
     "turns tools" minmax(4rem, auto)
     / minmax(0, 1fr) minmax(18rem, 31%);
   gap: 0.75rem 1.5rem;
@@ -145,6 +146,7 @@ dialog h2 {
       "stage stage" min(88vw, 28rem)
       "turns turns" minmax(3.75rem, auto)
       "tools tools" auto
+      "advice advice" auto
       "counts counts" auto
       "key key" auto
       / minmax(0, 1fr) 9rem;

@@ -2,7 +2,7 @@
 import icons { Icon }
 import ./controls { Controls, Tools }
 import ./gallery { Gallery }
-import ./panel { ColorKey, Counts, LevelHeading }
+import ./panel { Advice, ColorKey, Counts, LevelHeading }
 import ./play
 import ./stage { Stage }
 import ./target { Target }
@@ -29,6 +29,7 @@ view Page() {
       <div class="stage"><Stage/></div>
       <Controls on.next={move_on()}/>
       <Tools/>
+      <Advice/>
       <Counts/>
       <ColorKey/>
     </main>

@@ -49,5 +49,8 @@ pub view Tools() {
     <button disabled={play.game.turns == 0} on.click={play.dip_again()}>
       <Icon name={icons.droplets}/>"Dip again"
     </button>
+    <button disabled={play.game.outcome() != :playing} on.click={play.ask_for_hint()}>
+      <Icon name={icons.lightbulb}/>"Hint"
+    </button>
   </div>
 }

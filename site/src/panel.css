@@ -66,3 +66,22 @@ b {
   border-radius: 0.5rem;
   font-size: 0.95rem;
 }
+
+.advice {
+  grid-area: advice;
+  align-content: center;
+  min-height: 3.5rem;
+  margin: 0;
+  padding: 0.4rem 0.8rem;
+  border: 1px solid var(--edge);
+  border-radius: 0.75rem;
+  color: var(--soft-text);
+  font-size: 0.85rem;
+  line-height: 1.35;
+}
+
+.hint {
+  border-color: #f8c445;
+  background: #f8c4451f;
+  color: #ffe9b0;
+}

@@ -1,4 +1,5 @@
 // What's written beside the wand.
+import ./advice { reminder_for }
 import ./levels { levels }
 import ./play
 import ./spectrum { Band }
@@ -28,4 +29,10 @@ pub view ColorKey() {
       </li>
     }
   </ul>
+}
+
+pub view Advice() {
+  <p class="advice" class.hint={play.hint is not none} role="status">
+    {play.hint else reminder_for(play.game, play.level.par)}
+  </p>
 }

@@ -1,5 +1,6 @@
 // The level that's being played, and all that a player can do to it.
 import extra/undo { History }
+import ./advice { hint_for }
 import ./game { Game }
 import ./grip { Grip }
 import ./levels { levels }
@@ -13,6 +14,7 @@ import ./wand { Wand }
 pub var level_index = saved.current_level()
 pub var game = levels[@level_index].dip()
 pub var effort = Effort {}
+pub var hint: Text? = none
 pub var pose = Pose.at_rest(@game)
 
 // The side whose button the pointer or the focus is on.
@@ -53,10 +55,15 @@ pub fn turn(side: Side) {
 
 fn step_to(take next: Game) {
   @history.record(replace(edit @game, next))
+  forget_plans()
+}
+
+// Once the game has changed, whatever the player was about to do no longer applies.
+fn forget_plans() {
+  @hint = none
   let_go()
 }
 
-// Whatever the player was about to do no longer applies.
 pub fn let_go() {
   @aimed = none
   @grip = none
@@ -64,7 +71,7 @@ pub fn let_go() {
 
 pub fn take_back() {
   @history.undo(edit @game)
-  let_go()
+  forget_plans()
 }
 
 // After a match, this is a fresh try for stars. Otherwise it's a step that can be undone.
@@ -84,7 +91,13 @@ pub fn choose_level(index: Int) {
   @pose = Pose.at_rest(@game)
   @effort = Effort {}
   @history.clear()
-  let_go()
+  forget_plans()
+}
+
+pub fn ask_for_hint() {
+  if @game.outcome() != :playing { return }
+  @hint = hint_for(@game)
+  @effort.had_hint = true
 }
 
 task chase_the_game {
