@@ -1,26 +1,49 @@
 // Colors Before the Pop: turn a soap film until its colors match a picture.
 import icons { Icon }
+import widgets/shortcuts
 import ./controls { Controls, Tools }
 import ./gallery { Gallery }
+import ./help { Help }
+import ./keys { commands_for }
 import ./panel { Advice, ColorKey, Counts, LevelHeading }
 import ./play
 import ./stage { Stage }
 import ./target { Target }
 
-type OpenPopup = nothing | gallery
+type OpenPopup = nothing | gallery | help
 
 var open_popup = OpenPopup.nothing
+var listener = shortcuts.Listener()
 
 fn move_on() {
   if play.is_last_level { @open_popup = :gallery } else { play.choose_level(play.level_index + 1) }
 }
 
+fn press(event: KeyEvent) {
+  chosen = @listener.press(event, commands_for(play.level.shape)) else return
+
+  // A key that's held a little too long would spin the film until it popped.
+  if event.repeat { return }
+  match chosen {
+    :bring_down(side) => play.turn(side)
+    :rotate(notches) => play.turn(play.level.shape.side_after(play.game.lowest, notches))
+    :undo => play.take_back()
+    :dip_again => play.dip_again()
+    :hint => play.ask_for_hint()
+    :gallery => @open_popup = :gallery
+    :help => @open_popup = :help
+  }
+}
+
 view Page() {
-  <div class="page dark">
+  <div class="page dark" on.keydown={press(event)}>
     <header>
       <h1>"Colors " <em>"Before the"</em> " Pop"</h1>
       <button class="ghost" aria-label="Films" on.click={@open_popup = :gallery}>
         <Icon name={icons.layout_grid}/><span class="wide-only">"Films"</span>
+      </button>
+      <button class="ghost" aria-label="How to play" on.click={@open_popup = :help}>
+        <Icon name={icons.circle_question_mark}/><span class="wide-only">"How to play"</span>
       </button>
     </header>
     <main>
@@ -34,5 +57,6 @@ view Page() {
       <ColorKey/>
     </main>
     if @open_popup == :gallery { <Gallery on.close={@open_popup = :nothing}/> }
+    if @open_popup == :help { <Help on.close={@open_popup = :nothing}/> }
   </div>
 }

@@ -1,0 +1,39 @@
+// The dialog that explains the game.
+import widgets/shortcuts
+import ./keys { common_commands }
+import ./panel { ColorKey }
+import ./popup { Popup }
+
+pub view Help(on.close) {
+  <Popup title="How to play" on.close={on.close()}>
+    <p>
+      "A soap film's color shows its thickness. Make every patch match the picture. One that doesn't match yet wears a small chip of the color that it needs."
+    </p>
+    <div><ColorKey/></div>
+    <div class="topics">
+      <div>
+        <h3>"Turning"</h3>
+        <p>
+          "Drag the wand around, tap a side's letter, or use the buttons. To see a turn before you take it, hold the drag or point at the button."
+        </p>
+        <h3>"Draining"</h3>
+        <p>
+          "After each turn, all the patches pass liquid straight down at once: 1 unit, or 2 from a patch of 4 or more. None passes a thread or the wire."
+        </p>
+        <h3>"Popping"</h3>
+        <p>
+          "A black patch has 1 unit left. If that drains away and nothing drains in, the film pops."
+        </p>
+        <h3>"Stars"</h3>
+        <p>
+          "Par is the fewest turns that can match the picture. You get a star for the match, one for using no hint, and one for making par. Turns that you take back count too."
+        </p>
+      </div>
+      <div>
+        <h3>"Keys"</h3>
+        <p>"Press a side's letter to bring it down."</p>
+        <shortcuts.Sheet commands={common_commands}/>
+      </div>
+    </div>
+  </Popup>
+}
