@@ -7,6 +7,7 @@ import ./help { Help }
 import ./keys { commands_for }
 import ./panel { Advice, ColorKey, Counts, LevelHeading }
 import ./play
+import ./saved
 import ./stage { Stage }
 import ./target { Target }
 
@@ -37,15 +38,7 @@ fn press(event: KeyEvent) {
 
 view Page() {
   <div class="page dark" on.keydown={press(event)}>
-    <header>
-      <h1>"Colors " <em>"Before the"</em> " Pop"</h1>
-      <button class="ghost" aria-label="Films" on.click={@open_popup = :gallery}>
-        <Icon name={icons.layout_grid}/><span class="wide-only">"Films"</span>
-      </button>
-      <button class="ghost" aria-label="How to play" on.click={@open_popup = :help}>
-        <Icon name={icons.circle_question_mark}/><span class="wide-only">"How to play"</span>
-      </button>
-    </header>
+    <TopBar/>
     <main>
       <LevelHeading/>
       <Target/>
@@ -59,4 +52,23 @@ view Page() {
     if @open_popup == :gallery { <Gallery on.close={@open_popup = :nothing}/> }
     if @open_popup == :help { <Help on.close={@open_popup = :nothing}/> }
   </div>
+}
+
+view TopBar() {
+  <header>
+    <h1>"Colors " <em>"Before the"</em> " Pop"</h1>
+    <button class="ghost" aria-label="Films" on.click={@open_popup = :gallery}>
+      <Icon name={icons.layout_grid}/><span class="wide-only">"Films"</span>
+    </button>
+    <button class="ghost" aria-label="How to play" on.click={@open_popup = :help}>
+      <Icon name={icons.circle_question_mark}/><span class="wide-only">"How to play"</span>
+    </button>
+    <button
+      class="ghost"
+      aria-label={if saved.is_muted { "Unmute" } else { "Mute" }}
+      on.click={saved.toggle_sound()}
+    >
+      <Icon name={if saved.is_muted { icons.volume_x } else { icons.volume_2 }}/>
+    </button>
+  </header>
 }

@@ -51,3 +51,11 @@ test "the key gives each color's number" {
   expect open_game().texts(css(".color-key li"))
     == ["1 black", "2 gold", "3 magenta", "4 green", "5 blue", "6+ pearl"]
 }
+
+test "the sound stays off after a reload" {
+  tab = open_game()
+  tab.click("Mute")
+  tab.reload()
+  tab.click("Unmute")
+  expect tab.is_visible("Mute")
+}

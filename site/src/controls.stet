@@ -4,17 +4,18 @@ import ./play
 import ./stars { Stars }
 import ./turn_buttons { TurnButtons }
 
-// The ending is announced once the picture has caught up with it.
 pub view Controls(on.next) {
-  if play.pose.seconds_since_end is none or play.game.outcome() == :playing {
-    <TurnButtons/>
-  } else if play.game.outcome() == :burst {
-    <Ending title="Pop!" button="Take it back" on.go={play.take_back()}>
-      "A patch drained to zero."
-    </Ending>
-  } else {
-    <Matched on.next={on.next()}/>
+  match play.ending {
+    :playing => <TurnButtons/>
+    :matched => <Matched on.next={on.next()}/>
+    :burst => <Popped/>
   }
+}
+
+view Popped() {
+  <Ending title="Pop!" button="Take it back" on.go={play.take_back()}>
+    "A patch drained to zero."
+  </Ending>
 }
 
 view Matched(on.next) {

@@ -1,7 +1,7 @@
 // The level that's being played, and all that a player can do to it.
 import extra/undo { History }
 import ./advice { hint_for }
-import ./game { Game }
+import ./game { Game, Outcome }
 import ./grip { Grip }
 import ./levels { levels }
 import ./point { Point }
@@ -9,6 +9,7 @@ import ./pose { Pose }
 import ./progress { Effort }
 import ./saved
 import ./shape { Side }
+import ./sounds
 import ./wand { Wand }
 
 pub var level_index = saved.current_level()
@@ -26,6 +27,9 @@ pub live level = levels[@level_index]
 pub live is_last_level = @level_index == levels.size - 1
 pub live stars = @effort.stars(@level.par)
 pub live wand = Wand(@level.dip().film)
+
+// The outcome, once the picture has caught up with it.
+pub live ending = if @pose.seconds_since_end is none { Outcome.playing } else { @game.outcome() }
 pub live can_undo = @history.can_undo()
 live chosen = if @grip is some(grip) { grip.chosen_side(@level.shape) } else { @aimed }
 pub live previewed: Side? = if @chosen is some(side) and @game.can_turn(side) { side } else { none }
@@ -49,6 +53,7 @@ pub fn release(pointer: Int) {
 pub fn turn(side: Side) {
   turned = @game.after(side) else return
   step_to(turned)
+  sounds.drip()
   @effort.turns += 1
   if @game.outcome() == :matched { saved.record_match(@level, @stars) }
 }
@@ -98,6 +103,12 @@ pub fn ask_for_hint() {
   if @game.outcome() != :playing { return }
   @hint = hint_for(@game)
   @effort.had_hint = true
+}
+
+task announce_ending {
+  restart on @ending
+
+  sounds.announce(@ending)
 }
 
 task chase_the_game {

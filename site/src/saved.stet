@@ -4,6 +4,11 @@ import ./levels { Level, levels }
 import ./progress { Progress, StarCount }
 
 live progress = storage.slot("progress", Progress {})
+live muted = storage.slot("muted", false)
+
+pub live is_muted = @muted.value
+
+pub fn toggle_sound() { @muted.set(not @is_muted) }
 
 pub fn stars(level: Level) -> StarCount { @progress.value.stars(level.name) }
 
