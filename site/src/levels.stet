@@ -66,7 +66,7 @@ pub const levels: List<Level> = [
   },
   Level {
     name: "Sash",
-    tip: "Lift that black corner to the top too soon, and the film will pop.",
+    tip: "A black patch is also safe while a thread holds its liquid back.",
     shape: :square,
     pools: "aaa abb bbb",
     start: "343 235 125",
@@ -75,7 +75,7 @@ pub const levels: List<Level> = [
   },
   Level {
     name: "Daisy",
-    tip: "A round wand has six sides to bring down. Lift the green patch to the top.",
+    tip: "A round wand has six sides to bring down. Gather the liquid first, and then pour it back.",
     shape: :round,
     pools: ".a. a.a .a. a.a .a.",
     start: ".3. 2.4 .3. 2.3 .2.",
@@ -111,7 +111,7 @@ pub const levels: List<Level> = [
   },
   Level {
     name: "Bullseye",
-    tip: "This film is nearly spent. Let the turns that would pop it narrow your choice.",
+    tip: "This film is nearly spent. Start by ruling out the turns that pop it.",
     shape: :round,
     pools: "..b.. .a.b. a.b.b .a.b. a.a.b .a.b. a.a.b .a.a. ..a..",
     start: "..2.. .1.1. 3.5.1 .1.2. 4.3.2 .3.3. 3.1.3 .3.1. ..4..",

@@ -32,7 +32,9 @@ fn paint_change(pen: CanvasRenderingContext2D, center: Point, pitch: F64, before
     paint_zero(pen, center, pitch)
   } else {
     text = if after == before { "{before}" } else { "{before}→{after}" }
-    write(pen, text, center, pitch * 0.25, band_of(before).ink)
+
+    // This sits a little high, to clear the patch's chip.
+    write(pen, text, center.plus(Point { y: -0.05 * pitch }), pitch * 0.25, band_of(before).ink)
   }
 }
 

@@ -30,3 +30,11 @@ test "a preview marks the patch that would run out" {
   ring = tab.color_at(css("#film"), left, top)
   expect (ring.r, ring.g, ring.b) == (255, 154, 154)
 }
+
+test "in a preview, the chips mark what would be wrong afterward" {
+  tab = open_game()
+  (button, color) = each(("Turn B down", "3"), ("Turn D down", "4"))
+  tab.hover(button)
+  wait(500ms)
+  expect color_on(tab, css("#film"), 0.708, 0.135) == color
+}

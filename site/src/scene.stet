@@ -6,6 +6,7 @@ import ./marks { paint_chips, paint_numbers, paint_zero }
 import ./play
 import ./point { Point }
 import ./preview { paint_preview }
+import ./shape { Side }
 import ./spectrum { band_of }
 
 pub fn paint_scene(pen: CanvasRenderingContext2D, sheet: OffscreenCanvas) {
@@ -23,14 +24,25 @@ pub fn paint_scene(pen: CanvasRenderingContext2D, sheet: OffscreenCanvas) {
     else => {
       paint_film(pen, sheet)
       paint_wirework(pen)
-      paint_chips(pen, play.wand.layout, play.pose.angle, play.pose.thicknesses, play.game.target)
+      paint_chips(pen, play.wand.layout, play.pose.angle, thicknesses_in_view(), play.game.target)
     }
   }
 }
 
+// A preview waits until the last turn has drained.
+fn side_in_preview() -> Side? {
+  if play.pose.has_drained(play.game) { play.previewed } else { none }
+}
+
+// In a preview, the chips mark the patches that would be wrong after the turn.
+fn thicknesses_in_view() -> List<F64> {
+  side = side_in_preview() else return play.pose.thicknesses
+  play.game.film.drained(side).patches.map(patch => F64(patch.thickness))
+}
+
 fn paint_film(pen: CanvasRenderingContext2D, sheet: OffscreenCanvas) {
   play.wand.paint_film(pen, sheet, play.pose.angle)
-  if play.previewed is some(side) and play.pose.has_drained(play.game) {
+  if side_in_preview() is some(side) {
     paint_preview(pen, play.wand.layout, play.pose.angle, play.game.film, side)
   } else {
     paint_numbers(pen, play.wand.layout, play.pose.angle, play.pose.thicknesses, 0.34)
