@@ -1,5 +1,5 @@
-import test_tabs { css, wait }
-import ./screen { color_on, colors_on, film_colors, open_game }
+import test_tabs { BrowserTab, css, wait }
+import ./screen { choose_film, color_on, colors_on, film_colors, open_game, place_on, turn }
 
 with test_tabs
 
@@ -58,4 +58,52 @@ test "the sound stays off after a reload" {
   tab.reload()
   tab.click("Unmute")
   expect tab.is_visible("Mute")
+}
+
+test "each color carries a different number, on the film and on the target" {
+  set_time_limit(120s)
+  tab = open_game()
+  turn(tab, "D")
+  wait(2s)
+  canvas = css(each("#film", "#target"))
+  figures = [-0.613, 0.0, 0.613].map(y => ink_around(tab, canvas, y))
+  expect figures.all(figure => figure.has(true)) and Set.of(figures).size == 3
+}
+
+// Which points are dark in a small grid over the middle of a patch in the middle column.
+fn ink_around(tab: BrowserTab, canvas: Str, y: F64) -> List<Bool> {
+  (left, top) = place_on(tab, canvas, -0.05, y - 0.06)
+  (right, bottom) = place_on(tab, canvas, 0.05, y + 0.06)
+  List.filled_by(25, index => {
+    (across, down) = (F64(index % 5) / 4.0, F64(index / 5) / 4.0)
+    color = tab.color_at(canvas, left + (right - left) * across, top + (bottom - top) * down)
+    color.r + color.g + color.b < 200
+  })
+}
+
+test "a double click on the winning turn doesn't skip the ending" {
+  tab = open_game()
+  tab.set_reduced_motion(true)
+  tab.set_frame_rate(60)
+  button = tab.bounding_box("Turn B down")
+  tab.point_at("Turn B down", button.width - 40.0, button.height / 2.0)
+  tab.double_click("Turn B down")
+  wait(50ms)
+  expect tab.is_visible("Film 1 of 18") and tab.is_visible("Next film")
+}
+
+test "the widest controls fit a small phone" {
+  tab = open_game()
+  tab.resize(320, 640)
+  choose_film(tab, "Bullseye")
+  expect not tab.overflows_horizontally(css("html, .turns button, .tools"))
+  turns = tab.bounding_box(css(".turns"))
+  expect turns.y + turns.height <= 640.0
+}
+
+test "the page survives random use" {
+  set_time_limit(5m)
+  tab = open_game()
+  tab.resize(480, 800)
+  tab.run_random_steps(30)
 }
