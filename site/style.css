@@ -10,6 +10,7 @@
   --edge: #ffffff1c;
 }
 
+html,
 body {
   background: #100d20;
 }
