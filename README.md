@@ -39,7 +39,7 @@ These hold for every film, in calls that return. The claims are in film.stet, ga
 
 - Each film can be won in its par and no fewer. The solver behind that and the hints agrees with trying every sequence, on two small films.
 - Liquid falls straight down the screen, and stops where the threads are laid out.
-- The patches have the right colors, including black at one unit. Page tests read colors, chips and arrows back from the canvases.
+- The patches have the right colors, including black at one unit. Page tests read colors, threads, chips and arrows back from the canvases.
 - The buttons, keys, drags, interrupted touches, Undo, counts, warnings, hints, stars and saving work, and the page fits a small phone.
 
 Tests see that gold, magenta and green carry three different figures, but which figure each one is was checked by eye, as were the animations. Nobody has listened to the sounds.

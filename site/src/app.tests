@@ -107,3 +107,11 @@ test "the page survives random use" {
   tab.resize(480, 800)
   tab.run_random_steps(30)
 }
+
+test "a white thread is painted where the liquid pools, and turns with the wand" {
+  tab = open_game()
+  choose_film(tab, "Ribbons")
+  turn(tab, "B")
+  wait(2s)
+  expect [-0.184, 0.184].map(x => color_on(tab, css("#film"), x, 0.0) == "6") == [false, true]
+}

@@ -1,5 +1,5 @@
 import test_tabs { css, role, wait }
-import ./screen { film_colors, open_game, turn }
+import ./screen { film_colors, open_game, turn, turns_taken }
 
 with test_tabs
 
@@ -46,4 +46,12 @@ test "dipping again starts over, and can be undone too" {
   expect tab.texts(css(".counts dd")) == ["3/9", "0", "1"]
   tab.click("Undo")
   expect film_colors(tab) == "221 432 643"
+}
+
+test "a double click on Next film doesn't spend a turn of the new film" {
+  tab = open_game()
+  turn(tab, "B")
+  wait(2s)
+  tab.double_click("Next film")
+  expect tab.is_visible("Film 2 of 18") and turns_taken(tab) == "0"
 }

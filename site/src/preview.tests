@@ -38,3 +38,14 @@ test "in a preview, the chips mark what would be wrong afterward" {
   wait(500ms)
   expect color_on(tab, css("#film"), 0.708, 0.135) == color
 }
+
+test "a thick patch gets a second arrowhead" {
+  tab = open_game()
+  turn(tab, "C")
+  wait(2s)
+  tab.hover(css("h1"))
+  tab.hover("Turn A down")
+  wait(500ms)
+  expect has_arrow(tab, 0.0, 0.258) and has_arrow(tab, 0.0, 0.319)
+  expect has_arrow(tab, 0.0, -0.331) and not has_arrow(tab, 0.0, -0.27)
+}
