@@ -35,10 +35,7 @@ view Matched(on.next) {
 view Ending(title: Str, button: Str, on.go, children: view()) {
   <div class="ending">
     <p role="alert"><strong>{title}</strong> " " <span>children()</span></p>
-    // This appears where the turn buttons were, so it ignores the second half of a double click.
-    <button class="primary" autofocus on.click={if event.click_count < 2 { on.go() }}>
-      {button}
-    </button>
+    <button class="primary" autofocus on.click={on.go()}>{button}</button>
   </div>
 }
 

@@ -20,7 +20,6 @@ view TurnButton(notches: Int) {
   live would_burst = play.game.would_burst(@side)
   live degrees = notches.abs() * 360 / play.level.shape.side_count
 
-  // The second half of a double click is ignored, since it may have been meant for "Next film".
   <button
     class.pops={@would_burst}
     aria-label="Turn {@side.letter} down{if @would_burst { ", which pops the film" } else { "" }}"
@@ -29,7 +28,7 @@ view TurnButton(notches: Int) {
     on.pointerleave={play.aim(none)}
     on.focus={play.aim(@side)}
     on.blur={play.aim(none)}
-    on.click={if event.click_count < 2 { play.turn(@side) }}
+    on.click={play.turn(@side)}
   >
     <strong>"{@side.letter} down"</strong>
     <small>
