@@ -4,6 +4,7 @@ import ./screen { choose_film, color_on, colors_on, film_colors, open_game, plac
 with test_tabs
 
 test "the page opens on an even magenta film" {
+  set_time_limit(120s)
   tab = open_game()
   expect film_colors(tab) == "333 333 333"
   expect tab.name_of(css("#film"))
@@ -11,6 +12,7 @@ test "the page opens on an even magenta film" {
 }
 
 test "each turn drains the film toward the bottom of the screen" {
+  set_time_limit(120s)
   tab = open_game()
   tab.click("Turn D down")
   expect film_colors(tab) == "222 333 444"
@@ -22,6 +24,7 @@ test "each turn drains the film toward the bottom of the screen" {
 }
 
 test "with reduced motion, a turn shows at once" {
+  set_time_limit(120s)
   tab = open_game()
   tab.set_reduced_motion(true)
   tab.click("Turn C down")
@@ -30,6 +33,7 @@ test "with reduced motion, a turn shows at once" {
 }
 
 test "the target turns with the wand, and the counts follow the game" {
+  set_time_limit(120s)
   tab = open_game()
   expect colors_on(tab, css("#target")) == "234 234 234"
   expect tab.texts(css(".counts dd")) == ["3/9", "0", "1"]

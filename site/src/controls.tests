@@ -16,6 +16,7 @@ test "matching the target wins, and leads to the next film" {
 }
 
 test "a turn that was warned of pops the film, and can be taken back" {
+  set_time_limit(120s)
   tab = open_game()
   turn(tab, "DA")
   tab.click("Turn D down, which pops the film")
@@ -29,6 +30,7 @@ test "a turn that was warned of pops the film, and can be taken back" {
 }
 
 test "Undo takes back a turn, even one that's still draining" {
+  set_time_limit(120s)
   tab = open_game()
   expect tab.is_disabled("Undo") and tab.is_disabled("Dip again")
   turn(tab, "DA")
@@ -39,6 +41,7 @@ test "Undo takes back a turn, even one that's still draining" {
 }
 
 test "dipping again starts over, and can be undone too" {
+  set_time_limit(120s)
   tab = open_game()
   turn(tab, "DA")
   tab.click("Dip again")

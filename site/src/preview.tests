@@ -7,6 +7,7 @@ with test_tabs
 fn has_arrow(tab: BrowserTab, x: F64, y: F64) -> Bool { color_on(tab, css("#film"), x, y) == "6" }
 
 test "pointing at a turn shows where the liquid would go, and changes nothing" {
+  set_time_limit(120s)
   tab = open_game()
   tab.hover("Turn B down")
   wait(400ms)

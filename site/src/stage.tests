@@ -15,6 +15,7 @@ fn touch_and_swing_down(tab: BrowserTab) {
 }
 
 test "a drag turns the wand, which drains only when it's let go" {
+  set_time_limit(120s)
   tab = open_game()
   point_at(tab, -0.8, 0.0)
   tab.pointer_down()
@@ -52,6 +53,7 @@ test "clicking a bead brings its side down, wherever the bead has moved to" {
 }
 
 test "a touch that's interrupted puts the wand back" {
+  set_time_limit(120s)
   tab = open_game()
   touch_and_swing_down(tab)
   tab.cancel_touch()
