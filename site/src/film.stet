@@ -82,14 +82,30 @@ pub fn Film.drained(self, lowest: Side) -> Film {
   Film { shape: @shape, patches }
 }
 
+// A film really does drain. Wherever liquid has a way down, the top of that run gets thinner and
+// its bottom gets thicker.
+pub proof fn liquid_runs_downhill(film: Film, lowest: Side, upper: Int, lower: Int) {
+  require 0 <= upper < film.patches.size, film.patches[upper].thickness > 0
+  require film.below(upper, lowest) == lower
+
+  spec after = film.drained(lowest).patches
+  spec is_top = every other in 0..film.patches.size { film.below(other, lowest) != upper }
+  spec is_bottom = film.below(lower, lowest) is none
+  claim if is_top { after[upper].thickness < film.patches[upper].thickness }
+  claim if is_bottom { after[lower].thickness > film.patches[lower].thickness }
+}
+
 spec fn drains_into(shape: Shape, lowest: Side, upper: Patch, lower: Patch) -> Bool {
   lower.pool == upper.pool and lower.spot == shape.step(upper.spot, lowest)
 }
 
+// The amounts are written out here, so that a slip in `outflow` can't change the claims too.
 spec fn lost(film: Film, lowest: Side, index: Int) -> Int {
   require 0 <= index < film.patches.size
 
-  if film.below(index, lowest) is none { 0 } else { outflow(film.patches[index].thickness) }
+  thickness = film.patches[index].thickness
+  if film.below(index, lowest) is none { return 0 }
+  if thickness >= 4 { 2 } else { min(thickness, 1) }
 }
 
 // What a patch gains from the first `count` patches.

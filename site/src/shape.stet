@@ -26,11 +26,18 @@ pub fn Shape.has_side(self, side: Side) -> Bool { Int(side) < @side_count }
 
 // The side that comes to the bottom when the wand is turned clockwise by some notches.
 pub fn Shape.side_after(self, lowest: Side, notches: Int) -> Side {
+  claim Int(result) < @side_count
+  claim (Int(lowest) + notches - Int(result)) % @side_count == 0
+
   Side.all[(Int(lowest) + notches).floor_mod(@side_count)]
 }
 
 // The spot next to this one, in the direction of a side.
 pub fn Shape.step(self, from: Spot, toward: Side) -> Spot {
+  claim if Int(toward) < @side_count {
+    (result.column - from.column, result.row - from.row) == down_turned(self, Int(toward))
+  }
+
   (columns, rows) = offset(self, toward)
   Spot { column: from.column + columns, row: from.row + rows }
 }
@@ -46,6 +53,25 @@ table offset(shape: Shape, toward: Side) -> (Int, Int) {
   :round  | :d => (0, -2)
   :round  | :e => (-1, -1)
   :round  | :f => (-1, 1)
+}
+
+// A step straight down, once it has been turned counterclockwise by some notches. This works out by
+// geometry what `offset` lists: a notch is 90° on a square wand, and 60° on a round one.
+spec fn down_turned(shape: Shape, notches: Int) -> (Int, Int) {
+  if notches <= 0 {
+    return (0, if shape == :square { 1 } else { 2 })
+  }
+
+  (across, down) = down_turned(shape, notches - 1)
+  if shape == :square { (down, -across) } else { ((down + across) / 2, (down - 3 * across) / 2) }
+}
+
+// A wand has a side at each notch of one full circle, and no others.
+pub proof fn sides_go_around_once(shape: Shape, side: Side) {
+  claim down_turned(shape, shape.side_count) == down_turned(shape, 0)
+  claim if side != :a and shape.has_side(side) {
+    down_turned(shape, Int(side)) != down_turned(shape, 0)
+  }
 }
 
 expect Shape.square.sides() == [:a, :b, :c, :d]
