@@ -15,10 +15,12 @@ pub type Game {
   claim total(@film.patches) == total(@dipped.patches)
   claim every pool: u8 { pooled(@film.patches, pool) == pooled(@dipped.patches, pool) }
   claim @target.size == @film.patches.size
+  claim @turns >= 0 and Int(@lowest) < @film.shape.side_count
 
 pub fn Game.new(take film: Film, take target: List<Thickness>) -> Game {
   require target.size == film.patches.size
   claim result.dipped == film and result.film == film and result.target == target
+  claim result.lowest == :a and result.turns == 0
 
   Game { dipped: film, film, target, lowest: :a, turns: 0 }
 }
@@ -34,6 +36,11 @@ pub fn Game.outcome(self) -> Outcome {
 }
 
 pub fn Game.matched_count(self) -> Int {
+  claim result == range_list(0, @target.size).count(i => @film.patches[i].thickness == @target[i])
+
+  // A player never sees a full count in a game that goes on, or a short one in a game that's won.
+  claim if @outcome() != :burst { (result == @target.size) == (@outcome() == :matched) }
+
   var count = 0
   for i, patch in @film.patches {
     if patch.thickness == @target[i] { count += 1 }
@@ -78,6 +85,15 @@ pub proof fn warnings_are_right(game: Game, side: Side) {
 
 // The game as it would be after a turn, or none if that turn isn't allowed.
 pub fn Game.after(self, side: Side) -> Game? {
+  claim (result is not none) == @can_turn(side)
+  claim if result is some(next) {
+    next.film == @film.drained(side)
+      and next.lowest == side
+      and next.turns == @turns + 1
+      and next.target == @target
+      and next.dipped == @dipped
+  }
+
   var game = self
   if game.turn(side) { game } else { none }
 }
