@@ -14,6 +14,11 @@ pub type Game {
   // However it has been turned, the film and each of its pools hold what they were dipped with.
   claim total(@film.patches) == total(@dipped.patches)
   claim every pool: u8 { pooled(@film.patches, pool) == pooled(@dipped.patches, pool) }
+  // The wand and its threads stay as they were dipped.
+  claim @film.shape == @dipped.shape and @film.patches.size == @dipped.patches.size
+  claim every i, patch in @film.patches {
+    patch.spot == @dipped.patches[i].spot and patch.pool == @dipped.patches[i].pool
+  }
   claim @target.size == @film.patches.size
   claim @turns >= 0 and Int(@lowest) < @film.shape.side_count
 
