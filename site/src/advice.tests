@@ -20,6 +20,28 @@ test "hints lead to the match a turn at a time, and cost a star" with test_tabs 
   expect tab.is_disabled("Hint")
 }
 
+test "the hints alone win every film in its par" with test_tabs {
+  set_time_limit(5m)
+  tab = open_game()
+  tab.set_reduced_motion(true)
+  for level in levels {
+    expect tab.texts(css(".heading h2")) == [level.name]
+    for left in reverse 1..=level.par {
+      tab.click("Hint")
+      hint = tab.texts(css(".advice"))[0]
+      letter = hint.words().list()[2]
+      expect hint == "Turn side {letter} down. The match is {left.with_noun("turn", "turns")} away."
+      turn(tab, letter)
+    }
+
+    wait(1s)
+    expect tab.texts(role(:alert)) == ["Matched! ★★☆ No turn wasted, with a hint."]
+    tab.click(css(".ending button"))
+  }
+
+  expect tab.is_visible("You have 36 of 54 stars.")
+}
+
 test "a player who has gone astray is told to go back" with test_tabs {
   tab = open_game()
   turn(tab, "C")

@@ -60,6 +60,24 @@ pub fn shortest_win(start: Game, max_turns: Int) -> List<Side>? {
   none
 }
 
+// A player who takes the first turn of a route and asks again is one turn nearer. So hints never
+// go around in a circle, give up halfway or pop the film.
+pub proof fn first_turn_gets_nearer(game: Game, max_turns: Int, route: List<Side>) {
+  require shortest_win(game, max_turns) == route, route.size > 0
+  claim game.after(route[0]) is some(next)
+    and next.outcome() != :burst
+    and shortest_win(next, max_turns)?.size == route.size - 1
+
+  played_from_the_front(game, route)
+  if game.after(route[0]) is some(next) {
+    prove wins(next, route[1..])
+    if shortest_win(next, max_turns) is some(rest) {
+      played_from_the_front(game, [route[0]] + rest)
+      prove wins(game, [route[0]] + rest)
+    }
+  }
+}
+
 // Whether each of these turns is allowed when it comes, and they end in a match.
 pub spec fn wins(start: Game, sides: [Side]) -> Bool {
   played(start, sides) is some(end) and end.outcome() == :matched
