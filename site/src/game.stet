@@ -1,4 +1,4 @@
-// One attempt at a puzzle: which turns are allowed, and how it ends.
+// A puzzle in play: which turns are allowed, and how it ends.
 import ./film { Film, Thickness, pooled, total }
 import ./shape { Side }
 

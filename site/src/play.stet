@@ -1,28 +1,26 @@
 // The level that's being played, and all that a player can do to it.
-import extra/undo { History }
-import ./advice { hint_for }
-import ./game { Game, Outcome }
+import ./attempt { Attempt }
+import ./game { Outcome }
 import ./grip { Grip }
 import ./levels { levels }
 import ./point { Point }
 import ./pose { Pose }
-import ./progress { Effort }
 import ./saved
 import ./shape { Side }
 import ./sounds
 import ./wand { Wand }
 
 pub var level_index = saved.current_level()
-pub var game = levels[@level_index].dip()
-pub var effort = Effort {}
+var attempt = Attempt(levels[@level_index].dip())
 pub var hint: Text? = none
-pub var pose = Pose.at_rest(@game)
+pub var pose = Pose.at_rest(@attempt.game)
 
 // The side whose button the pointer or the focus is on.
 var aimed: Side? = none
 var grip: Grip? = none
-var history = History<Game>.new()
 
+pub live game = @attempt.game
+pub live effort = @attempt.effort
 pub live level = levels[@level_index]
 pub live is_last_level = @level_index == levels.size - 1
 pub live stars = @effort.stars(@level.par)
@@ -30,7 +28,7 @@ pub live wand = Wand(@level.dip().film)
 
 // The outcome, once the picture has caught up with it.
 pub live ending = if @pose.seconds_since_end is none { Outcome.playing } else { @game.outcome() }
-pub live can_undo = @history.can_undo()
+pub live can_undo = @attempt.can_undo()
 live chosen = if @grip is some(grip) { grip.chosen_side(@level.shape) } else { @aimed }
 pub live previewed: Side? = if @chosen is some(side) and @game.can_turn(side) { side } else { none }
 
@@ -51,16 +49,10 @@ pub fn release(pointer: Int) {
 }
 
 pub fn turn(side: Side) {
-  turned = @game.after(side) else return
-  step_to(turned)
-  sounds.drip()
-  @effort.turns += 1
-  if @game.outcome() == :matched { saved.record_match(@level, @stars) }
-}
-
-fn step_to(take next: Game) {
-  @history.record(replace(edit @game, next))
+  if not @attempt.turn(side) { return }
   forget_plans()
+  sounds.drip()
+  if @game.outcome() == :matched { saved.record_match(@level, @stars) }
 }
 
 // Once the game has changed, whatever the player was about to do no longer applies.
@@ -75,7 +67,7 @@ pub fn let_go() {
 }
 
 pub fn take_back() {
-  @history.undo(edit @game)
+  @attempt.undo()
   forget_plans()
 }
 
@@ -83,8 +75,8 @@ pub fn take_back() {
 pub fn dip_again() {
   if @game.outcome() == :matched {
     choose_level(@level_index)
-  } else if @game.turns > 0 {
-    step_to(@level.dip())
+  } else if @attempt.dip_again() {
+    forget_plans()
   }
 }
 
@@ -92,18 +84,12 @@ pub fn choose_level(index: Int) {
   if index == @level_index and @game.outcome() == :playing { return }
   saved.set_current_level(levels[index])
   @level_index = index
-  @game = levels[index].dip()
+  @attempt = Attempt(levels[index].dip())
   @pose = Pose.at_rest(@game)
-  @effort = Effort {}
-  @history.clear()
   forget_plans()
 }
 
-pub fn ask_for_hint() {
-  if @game.outcome() != :playing { return }
-  @hint = hint_for(@game)
-  @effort.had_hint = true
-}
+pub fn ask_for_hint() { @hint = @attempt.take_hint() }
 
 task announce_ending {
   restart on @ending
