@@ -1,6 +1,8 @@
 // Helpers for page tests, which read the canvases back as a person would.
 import test_tabs { BrowserTab, css, open_blank_tab, wait }
 import ./helpers { thickness_seen }
+import ./levels { levels }
+import ./model { Board }
 
 pub fn open_game() -> BrowserTab {
   tab = open_blank_tab()
@@ -48,4 +50,19 @@ pub fn turns_taken(tab: BrowserTab) -> Text { tab.texts(css(".counts dd"))[1] }
 pub fn choose_film(tab: BrowserTab, name: Str) {
   tab.click("Films")
   tab.click("{name}, 0 stars")
+}
+
+// Opens a film and brings down some sides, such as "BD". The board is what it should then show.
+pub fn open_film(name: Str, letters: Str) -> (BrowserTab, Board) {
+  tab = open_game()
+  tab.set_reduced_motion(true)
+  choose_film(tab, name)
+  var board = Board(levels.first_where(level => level.name == name) else panic("no such film"))
+  for letter in letters.lower_ascii().bytes {
+    tab.press("{Char(letter)}")
+    board = board.after(letter - 'a')
+  }
+
+  wait(500ms)
+  (tab, board)
 }
