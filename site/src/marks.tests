@@ -1,6 +1,6 @@
 import test_tabs { BrowserTab, css }
 import ./model { Cell }
-import ./reading { text_at }
+import ./reading { chip_on, text_at }
 import ./screen { color_on, open_film }
 
 with test_tabs
@@ -30,5 +30,29 @@ test "the target has each goal's color and number, wherever the wand has turned 
   for cell in board.cells {
     expect text_at(tab, css("#target"), cell.x, cell.y, board.pitch * 0.44, 1) == "{cell.goal}"
     expect color_of(tab, css("#target"), cell, board.pitch) == "{cell.goal}"
+  }
+}
+
+test "just the patches that are wrong wear chips, each with its goal's number and color" {
+  set_time_limit(5m)
+  (name, turns) = each(("Pinwheel", "B"), ("Rose", ""))
+  (tab, board) = open_film(name, turns)
+  for cell in board.cells {
+    chip = chip_on(tab, cell, board.pitch)
+    if cell.units == cell.goal {
+      expect chip is none
+    } else {
+      expect chip == some(("{cell.goal}", "{cell.goal}"))
+    }
+  }
+}
+
+test "a pop leaves a zero where each patch ran out" {
+  set_time_limit(5m)
+  (tab, board) = open_film("Bullseye", "E")
+  expect board.has_popped()
+  for cell in board.cells {
+    number = text_at(tab, css("#film"), cell.x, cell.y, board.pitch * 0.34, 1)
+    expect number == if cell.units == 0 { "0" } else { "" }
   }
 }

@@ -11,8 +11,12 @@ pub data Board { sides: Int, pitch: F64, cells: List<Cell>, lowest: Int = 0, tur
 pub fn Board.new(level: Level) -> Board {
   rows = level.pools.words().list()
   (starts, goals) = (level.start.words().list(), level.goals.words().list())
-  (sides, width, across, down) =
-    if level.shape == :round { (6, 2.0, (3.0).sqrt() / 2.0, 0.5) } else { (4, 1.84, 1.0, 1.0) }
+  (sides, width, across, down) = if level.shape == :round {
+    (6, 2.0, (3.0).sqrt() / 2.0, 0.5)
+  } else {
+    (4, 1.84, 1.0, 1.0)
+  }
+
   pitch = width / F64(rows[0].size)
   var cells = List<Cell>()
   for row, pools in rows {
@@ -40,7 +44,9 @@ pub fn Board.is_won(self) -> Bool { @matching() == @cells.size }
 pub fn Board.is_over(self) -> Bool { @has_popped() or @is_won() }
 
 // Sides are numbered from 0, which is A.
-pub fn Board.allows(self, side: Int) -> Bool { not @is_over() and side != @lowest and side < @sides }
+pub fn Board.allows(self, side: Int) -> Bool {
+  not @is_over() and side != @lowest and side < @sides
+}
 
 pub fn Board.after(self, side: Int) -> Board {
   angle = tau * F64(side - @lowest) / F64(@sides)

@@ -1,5 +1,7 @@
 import test_tabs { BrowserTab, css, wait }
-import ./screen { color_on, film_colors, open_game, turn }
+import ./model { Cell }
+import ./reading { chip_on, text_at }
+import ./screen { color_on, film_colors, open_film, open_game, turn }
 
 with test_tabs
 
@@ -49,4 +51,27 @@ test "a thick patch gets a second arrowhead" {
   wait(500ms)
   expect has_arrow(tab, 0.0, 0.258) and has_arrow(tab, 0.0, 0.319)
   expect has_arrow(tab, 0.0, -0.331) and not has_arrow(tab, 0.0, -0.27)
+}
+
+fn expect_change(tab: BrowserTab, cell: Cell, pitch: F64, after: Int) {
+  if after == 0 {
+    expect text_at(tab, css("#film"), cell.x, cell.y, pitch * 0.34, 1) == "0"
+  } else {
+    change = if after == cell.units { "{after}" } else { "{cell.units}→{after}" }
+    y = cell.y - 0.05 * pitch
+    expect text_at(tab, css("#film"), cell.x, y, pitch * 0.25, change.char_count()) == change
+  }
+}
+
+test "a preview gives each patch's number before and after the turn" {
+  set_time_limit(5m)
+  (name, turns, side) = each(("Dawn", "B", Side.a), ("Beach Ball", "CEC", Side.f))
+  (tab, board) = open_film(name, turns)
+  tab.hover(css(".turns button", showing: "{side.letter} down"))
+  wait(500ms)
+  for index, after in board.after(Int(side)).cells {
+    cell = board.cells[index]
+    expect_change(tab, cell, board.pitch, after.units)
+    expect (chip_on(tab, cell, board.pitch) is none) == (after.units == after.goal)
+  }
 }

@@ -1,7 +1,9 @@
 // Reads the figures that are painted on a canvas, from its pixels. Only ink that stands out from
-// what's behind it counts, and that's judged by lightness alone, as it would be without color vision.
-import test_tabs { BrowserTab, TestColor }
-import ./screen { place_on }
+// what's behind it counts, and that's judged by lightness alone, as it would be without color
+// vision.
+import test_tabs { BrowserTab, TestColor, css }
+import ./model { Cell }
+import ./screen { color_on, is_white, place_on }
 
 const figures = ["0", "1", "2", "3", "4", "5", "6", "7", "8", "9", "→"]
 
@@ -54,6 +56,14 @@ pub fn text_at(tab: BrowserTab, canvas: Str, x: F64, y: F64, size: F64, length: 
   text + name_of(figure)
 }
 
+// The number and the color of a patch's chip, or none if there's no chip's white rim.
+pub fn chip_on(tab: BrowserTab, cell: Cell, pitch: F64) -> (Text, Text)? {
+  (x, y, radius) = (cell.x + 0.24 * pitch, cell.y + 0.22 * pitch, 0.025 + 0.065 * pitch)
+  film = css("#film")
+  if not is_white(tab, film, x - radius, y) { return none }
+  (text_at(tab, film, x, y, radius * 1.4, 1), color_on(tab, film, x - radius * 0.75, y))
+}
+
 fn middle_of(part: Int, count: Int) -> F64 { (F64(part) + 0.5) / F64(count) }
 
 // The figure that some columns of ink look most like, or "?" if they look like none.
@@ -71,7 +81,9 @@ fn unlikeness(columns: [List<Bool>], figure: Int) -> Int {
   for row, line in pictures.lines() {
     dots = line.words().list()[figure]
     for across in 0..width {
-      if columns[across / picture_width][row] != (dots[across / columns.size] == '#') { differences += 1 }
+      if columns[across / picture_width][row] != (dots[across / columns.size] == '#') {
+        differences += 1
+      }
     }
   }
 

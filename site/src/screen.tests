@@ -33,6 +33,13 @@ pub fn color_on(tab: BrowserTab, canvas: Str, x: F64, y: F64) -> Text {
   if thickness_seen(color.r, color.g, color.b) is some(units) { "{units}" } else { "?" }
 }
 
+// Threads and the rims of chips are white, which is lighter than any color of the film.
+pub fn is_white(tab: BrowserTab, canvas: Str, x: F64, y: F64) -> Bool {
+  (left, top) = place_on(tab, canvas, x, y)
+  color = tab.color_at(canvas, left, top)
+  color.r + color.g + color.b > 720
+}
+
 // The film's colors, once it has had time to come to rest.
 pub fn film_colors(tab: BrowserTab) -> Text {
   wait(2s)
