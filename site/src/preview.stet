@@ -7,7 +7,7 @@ import ./layout { Layout, direction_of }
 import ./marks { paint_zero }
 import ./point { Point }
 import ./shape { Side }
-import ./spectrum { band_of }
+import ./spectrum { Band, band_of }
 
 pub fn paint_preview(
   pen: CanvasRenderingContext2D,
@@ -34,8 +34,17 @@ fn paint_change(pen: CanvasRenderingContext2D, center: Point, pitch: F64, before
     text = if after == before { "{before}" } else { "{before}→{after}" }
 
     // This sits a little high, to clear the patch's chip.
-    write(pen, text, center.plus(Point { y: -0.05 * pitch }), pitch * 0.25, band_of(before).ink)
+    middle = center.plus(Point { y: -0.05 * pitch })
+    if band_of(before) == :black and after != before { paint_backing(pen, middle, pitch) }
+    write(pen, text, middle, pitch * 0.25, band_of(before).ink)
   }
+}
+
+// Beside a thick patch, a black one's pale fringe comes in far enough to run into wide white text.
+fn paint_backing(pen: CanvasRenderingContext2D, middle: Point, pitch: F64) {
+  half = Point { x: 0.2 * pitch }
+  trace_line(pen, [middle.minus(half), middle.plus(half)])
+  stroke(pen, Band.black.fill, 0.28 * pitch)
 }
 
 // There's an arrowhead for each unit that would cross the seam.

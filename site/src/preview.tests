@@ -75,3 +75,16 @@ test "a preview gives each patch's number before and after the turn" {
     expect (chip_on(tab, cell, board.pitch) is none) == (after.units == after.goal)
   }
 }
+
+test "a black patch's preview can be read as a thick neighbor's pale fringe swirls past" {
+  set_time_limit(5m)
+  (name, turns, side) = each(("Pinwheel", "C", Side.b), ("Sash", "DCD", Side.a))
+  (tab, board) = open_film(name, turns)
+  tab.set_reduced_motion(false)
+  tab.hover(css(".turns button", showing: "{side.letter} down"))
+  expect board.cells[3].units == 1
+  for _ in 0..6 {
+    wait(1500ms)
+    expect_change(tab, board.cells[3], board.pitch, 3)
+  }
+}
