@@ -1,5 +1,6 @@
+import math { tau }
 import test_tabs { BrowserTab, css, wait }
-import ./screen { film_colors, open_game, place_on, turns_taken }
+import ./screen { film_colors, open_film, open_game, place_on, turns_taken }
 
 with test_tabs
 
@@ -71,4 +72,48 @@ test "a second finger neither takes the wand nor lets it go" {
   expect turns_taken(tab) == "0"
   tab.finger_up()
   expect tab.name_of(css("#film")).contains("side B lowest")
+}
+
+// A place on the film's canvas, some degrees clockwise from straight down.
+fn place_around(tab: BrowserTab, degrees: Int, radius: F64) -> (F64, F64) {
+  angle = F64(degrees) * tau / 360.0
+  place_on(tab, css("#film"), -radius * angle.sin(), radius * angle.cos())
+}
+
+fn is_lowest(tab: BrowserTab, letter: Str) -> Bool {
+  tab.name_of(css("#film")).contains("side {letter} lowest")
+}
+
+test "a drag turns a round wand to the nearest of its six sides" {
+  set_time_limit(120s)
+  (tab, _) = open_film("Trefoil", "B")
+  for (degrees, letter) in [
+    (25, "B"), (35, "C"), (85, "C"), (95, "D"), (200, "E"), (-25, "B"), (-35, "A"), (-95, "F"),
+  ] {
+    (from, to) = (place_around(tab, 0, 0.8), place_around(tab, degrees, 0.8))
+    tab.point_at(css("#film"), from.0, from.1)
+    tab.pointer_down()
+    tab.point_at(css("#film"), to.0, to.1)
+    expect turns_taken(tab) == "1"
+    tab.pointer_up()
+    expect is_lowest(tab, letter)
+    if letter != "B" { tab.press("z") }
+    wait(500ms)
+  }
+}
+
+test "tapping a round wand's bead brings its side down, and tapping between two does nothing" {
+  set_time_limit(120s)
+  (tab, _) = open_film("Trefoil", "B")
+  for (degrees, letter) in [
+    (0, "B"), (60, "A"), (90, "B"), (120, "F"), (180, "E"), (240, "D"), (300, "C"),
+  ] {
+    (left, top) = place_around(tab, degrees, 1.125)
+    tab.finger_down(css("#film"), left, top)
+    expect turns_taken(tab) == "1"
+    tab.finger_up()
+    expect is_lowest(tab, letter)
+    if letter != "B" { tab.press("z") }
+    wait(500ms)
+  }
 }
