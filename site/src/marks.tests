@@ -1,14 +1,8 @@
 import test_tabs { BrowserTab, css }
-import ./model { Cell }
 import ./reading { chip_on, text_at }
-import ./screen { color_on, open_film }
+import ./screen { open_film, patch_color }
 
 with test_tabs
-
-// A patch's color is read just above its number.
-fn color_of(tab: BrowserTab, canvas: Str, cell: Cell, pitch: F64) -> Text {
-  color_on(tab, canvas, cell.x, cell.y - 0.19 * pitch)
-}
 
 test "each patch has its own color and number, in ink that shows" {
   set_time_limit(5m)
@@ -19,7 +13,7 @@ test "each patch has its own color and number, in ink that shows" {
   for cell in board.cells {
     number = "{cell.units}"
     expect text_at(tab, css("#film"), cell.x, cell.y, board.pitch * 0.34, number.size) == number
-    expect color_of(tab, css("#film"), cell, board.pitch) == "{min(cell.units, 6)}"
+    expect patch_color(tab, css("#film"), cell, board.pitch) == "{min(cell.units, 6)}"
   }
 }
 
@@ -29,7 +23,7 @@ test "the target has each goal's color and number, wherever the wand has turned 
   (tab, board) = open_film(name, turns)
   for cell in board.cells {
     expect text_at(tab, css("#target"), cell.x, cell.y, board.pitch * 0.44, 1) == "{cell.goal}"
-    expect color_of(tab, css("#target"), cell, board.pitch) == "{cell.goal}"
+    expect patch_color(tab, css("#target"), cell, board.pitch) == "{cell.goal}"
   }
 }
 

@@ -2,7 +2,7 @@
 import test_tabs { BrowserTab, css, open_blank_tab, wait }
 import ./helpers { thickness_seen }
 import ./levels { levels }
-import ./model { Board }
+import ./model { Board, Cell }
 
 pub fn open_game() -> BrowserTab {
   tab = open_blank_tab()
@@ -33,7 +33,24 @@ pub fn color_on(tab: BrowserTab, canvas: Str, x: F64, y: F64) -> Text {
   if thickness_seen(color.r, color.g, color.b) is some(units) { "{units}" } else { "?" }
 }
 
-// Threads and the rims of chips are white, which is lighter than any color of the film.
+// A patch's color, which is read just above its number. Where the gloss is at its brightest, it
+// turns black to this charcoal.
+pub fn patch_color(tab: BrowserTab, canvas: Str, cell: Cell, pitch: F64) -> Text {
+  y = cell.y - 0.19 * pitch
+  if has_color(tab, canvas, cell.x, y, (51, 49, 60)) {
+    "1"
+  } else {
+    color_on(tab, canvas, cell.x, y)
+  }
+}
+
+pub fn has_color(tab: BrowserTab, canvas: Str, x: F64, y: F64, rgb: (Int, Int, Int)) -> Bool {
+  (left, top) = place_on(tab, canvas, x, y)
+  color = tab.color_at(canvas, left, top)
+  (color.r - rgb.0).abs() + (color.g - rgb.1).abs() + (color.b - rgb.2).abs() <= 12
+}
+
+// A chip's rim is white, which is lighter than any color of the film.
 pub fn is_white(tab: BrowserTab, canvas: Str, x: F64, y: F64) -> Bool {
   (left, top) = place_on(tab, canvas, x, y)
   color = tab.color_at(canvas, left, top)

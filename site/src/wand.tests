@@ -1,0 +1,48 @@
+import test_tabs { BrowserTab, css, wait }
+import ./levels { levels }
+import ./model { Board }
+import ./screen { choose_film, has_color, open_game, patch_color }
+
+with test_tabs
+
+const thread_color = (255, 248, 234)
+
+test "every film and its target are painted with their own colors and threads, after a turn" {
+  set_time_limit(10m)
+  tab = open_game()
+  tab.set_reduced_motion(true)
+  shape = each(Shape.square, Shape.round)
+  for level in levels.filter(it => it.shape == shape) {
+    dipped = Board(level)
+    side = Side.all.first_where(
+      it => dipped.allows(Int(it)) and not dipped.after(Int(it)).is_over()
+    ) else panic("every film has a turn that doesn't end it")
+    choose_film(tab, level.name)
+    tab.press(side.name)
+    wait(500ms)
+
+    board = dipped.after(Int(side))
+    expect_threads(tab, css("#film"), board)
+    expect_threads(tab, css("#target"), board)
+    for cell in board.cells {
+      expect patch_color(tab, css("#film"), cell, board.pitch) == "{min(cell.units, 6)}"
+      expect patch_color(tab, css("#target"), cell, board.pitch) == "{cell.goal}"
+    }
+  }
+}
+
+// Looks at the middle of each border between two patches, and toward both of its ends, short of
+// where the wire would cover it.
+fn expect_threads(tab: BrowserTab, canvas: Str, board: Board) {
+  for index, cell in board.cells {
+    for other in board.cells[..index] {
+      (across, down) = (other.x - cell.x, other.y - cell.y)
+      if across.hypot(down) > 1.01 * board.pitch { continue }
+      near_end = if board.sides == 4 { 0.38 } else { 0.23 }
+      for along in [-near_end, 0.0, near_end] {
+        (x, y) = (cell.x + across / 2.0 - down * along, cell.y + down / 2.0 + across * along)
+        expect has_color(tab, canvas, x, y, thread_color) == (cell.pool != other.pool)
+      }
+    }
+  }
+}
