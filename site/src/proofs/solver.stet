@@ -58,9 +58,6 @@ proof fn key_tells_films_apart(found: [Route], game: Game) {
   require every route in found { route.game.dipped == game.dipped }
   claim every route in found {
     if key_of(route.game) == key_of(game) { route.game.film == game.film }
-  } by {
-    prove every i, patch in game.film.patches { key_of(route.game).1[i] == patch.thickness }
-    prove every i, patch in game.film.patches { route.game.film.patches[i] == patch }
   }
 }
 
