@@ -1,7 +1,7 @@
 import test_tabs { BrowserTab, css, wait }
 import ./model { Cell }
 import ./reading { chip_on, text_at }
-import ./screen { color_on, film_colors, open_film, open_game, turn }
+import ./screen { color_on, film_colors, has_color, open_film, open_game, turn }
 
 with test_tabs
 
@@ -51,6 +51,34 @@ test "a thick patch gets a second arrowhead" {
   wait(500ms)
   expect has_arrow(tab, 0.0, 0.258) and has_arrow(tab, 0.0, 0.319)
   expect has_arrow(tab, 0.0, -0.331) and not has_arrow(tab, 0.0, -0.27)
+}
+
+test "on a round wand, each seam that liquid would cross has an arrowhead for each unit" {
+  set_time_limit(120s)
+  (tab, board) = open_film("Rose", "")
+  tab.hover("Turn F down")
+  wait(500ms)
+
+  // Side F is at the lower left. A lone arrowhead lies between the places for a pair.
+  (across, down) = (-0.866 * board.pitch, 0.5 * board.pitch)
+  for cell in board.cells {
+    next = board.cells.first_where(
+      it => (it.x - cell.x - across).hypot(it.y - cell.y - down) < 0.01
+    ) else continue
+    tips = [0.48, 0.54, 0.58].filter(share => {
+      has_color(tab, css("#film"), cell.x + across * share, cell.y + down * share, (255, 255, 255))
+    })
+
+    expected: List<F64> = if next.pool != cell.pool {
+      []
+    } else if cell.units < 4 {
+      [0.54]
+    } else {
+      [0.48, 0.58]
+    }
+
+    expect tips == expected
+  }
 }
 
 fn expect_change(tab: BrowserTab, cell: Cell, pitch: F64, after: Int) {
