@@ -6,13 +6,13 @@ A puzzle on a 2D canvas. A soap film's color shows its thickness. Turn the wand 
     stet prove          # proves the claims
     stet test           # runs the tests, most of which need Chromium
 
-It's written in Stet, whose pages are experimental. This one has only been tried in Chromium.
+It's written in Stet, whose pages are experimental. This one has only been tried in Chromium. The tests that read painted numbers need DejaVu Sans to be the system's font.
 
 ## Playing
 
 Drag the wand around, tap a side's letter, press that letter's key, or use the buttons. Holding a drag or pointing at a button previews the turn. A patch that's still wrong wears a small chip of the color that it needs. Undo, Dip again and Hint are there when you're stuck, and `?` lists the keys.
 
-A match earns a star, with one more for using no hint and one for making par. Turns that you take back count against par. Dipping again after a match starts a fresh try. The browser remembers your stars and which film you're on, but not the turns of an unfinished one.
+A match earns a star, with one more for using no hint and one for making par. Turns that you take back count against par. Dipping again after a match starts a fresh try, and so does opening a film anew. Undo goes back up to 1,000 steps. The browser remembers your stars and which film you're on, but not the turns of an unfinished one.
 
 ## The rules
 
@@ -25,24 +25,50 @@ The brief leaves open how much a patch passes. With a flat 1 unit, opposite turn
 
 ## What's proved
 
-These hold for every film, in calls that return. The claims are in film.stet, game.stet and progress.stet.
+These hold for every film, in calls that return. Nothing proves that a call ends or doesn't panic, and no proof reaches what the page draws.
 
-- Draining never changes the total, or the total of any pool that the threads mark off, however many turns are taken.
-- Each patch loses just what it passes on and gains just what's passed to it. It passes only to the next patch toward the lowest side, and only if that's in its own pool. The table of amounts, and which way each side lies, are only tested.
+**Draining** (shape.stet, film.stet, game.stet)
+
+- Draining never changes the total, or the total of any pool that the threads mark off, however many turns are taken. The threads never move.
+- A patch passes 1 unit, or 2 if it holds 4 or more, to the next patch toward the lowest side, if that's in its own pool. Otherwise it passes nothing. Each patch loses just what it passes on and gains just what's passed to it.
+- Side A lies straight down, and each later side a further 90° counterclockwise, or 60° on a round wand. That's on the film's grid. That the screen agrees is only tested.
+- Wherever liquid has a way down, the top of that run gets thinner and its bottom gets thicker.
 - A patch with more than one unit can't reach zero in one turn.
+
+**The game** (game.stet)
+
 - A game has burst exactly when a patch is at zero. Otherwise it's won exactly when every patch matches.
 - A turn is taken exactly when the game is still on and it names another of the wand's sides. It drains the film once. A refused turn changes nothing.
 - The check behind the "pops" warning is true of exactly the turns that burst the film.
-- Recording a result keeps the better one, and takes no star from any film.
+- The count behind "Matching" is the number of patches that equal their targets. Unless the film has burst, it's full exactly when the game is won.
+
+**The solver** (solver.stet)
+
+- Each turn of its route is allowed, the route ends in a match, and no shorter one does. If it finds none, there's none within its limit.
+- Taking a route's first turn never pops the film, and the next route is one turn shorter. Putting a route into a hint's words is only tested.
+
+**Undo, Dip again and stars** (attempt.stet, progress.stet)
+
+- Dip again brings back the film as it was dipped, with side A lowest and no turns taken. Undo, straight after a turn or a dip, brings back exactly the game before it. Several Undos in a row are only tested.
+- Each turn that's taken counts once against par, and each hint that's given is noted. Neither Undo nor Dip again takes those back. Starting a fresh try after a match is only tested.
+- A try is worth three stars if it made par with no hint, two if it did one of those, and otherwise one.
+- Recording a result keeps the better one, and changes no other film's stars. That the page records one at a match, and only then, is only tested.
+
+## What's checked at run time
+
+A level's target has to have as many patches as its film, which is checked each time that it's opened.
 
 ## What's only tested
 
-- Each film can be won in its par and no fewer. The solver behind that and the hints agrees with trying every sequence, on two small films.
-- Liquid falls straight down the screen, and stops where the threads are laid out.
-- The patches have the right colors, including black at one unit. Page tests read colors, threads, chips and arrows back from the canvases.
-- The buttons, keys, drags, interrupted touches, Undo, counts, warnings, hints, stars and saving work, and the page fits a small phone.
+Many tests compare the game with model.tests, a plain version that shares only the levels with it.
 
-Tests see that gold, magenta and green carry three different figures, but which figure each one is was checked by eye, as were the animations. Nobody has listened to the sounds.
+- **Levels and hints.** On each of the 18 films, the solver's route is as long as its par, and following the hints on the page wins in that par.
+- **Undo and Dip again.** Generated runs of turns, hints, Undos and dips agree with the model. On four films, so do the page's counts, warnings, buttons, endings, stars and words for screen readers, after each key of a long, partly random session.
+- **Colors and threads.** On every film, after one turn, each patch's color and each border between patches is read back from both canvases. Liquid falls straight down the screen, and stops where the threads are laid out.
+- **Numbers.** Figures are read from the pixels, by lightness alone, and ink counts only at a contrast of 3 to 1. That covers patches of 1 to 10 units, targets, chips, a pop's zeros and a preview's "before→after". It's done on a few positions, with both shapes of wand, in a desktop's window.
+- **Controls.** Drags, taps and a preview's arrows work on both shapes of wand. The buttons, keys, interrupted touches and saving work, and the page fits a small phone.
+
+No test reads the letters on the beads or the gallery's pictures, and the animations were checked by eye. Nobody has listened to the sounds.
 
 ## The code
 
@@ -50,7 +76,7 @@ It's all in site/src.
 
 | Part | Files |
 |-|-|
-| Rules | shape, film, game, solver, advice, progress, levels, sketch |
+| Rules | shape, film, game, solver, advice, progress, attempt, levels, sketch |
 | Geometry, color and motion | point, layout, grip, pose, spectrum, shimmer, words |
 | Painting | brush, wand, marks, preview, effects, scene |
 | State | play, saved, sounds |
