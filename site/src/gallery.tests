@@ -56,3 +56,12 @@ test "a save that makes no sense starts from the first film" {
   tab.click("Films")
   expect tab.is_visible("You have 0 of 54 stars.")
 }
+
+test "a double click on a film doesn't tap the bead that lies behind it" {
+  tab = open_game()
+  tab.click("Films")
+  tab.point_at("Dawn, 0 stars", 60.0, 120.0)
+  tab.double_click("Dawn, 0 stars")
+  expect tab.is_visible("Film 4 of 18")
+  expect turns_taken(tab) == "0"
+}
