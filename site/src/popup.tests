@@ -1,0 +1,73 @@
+// A dialog lies over the wand, so nothing that's done to a dialog should turn it.
+import math { tau }
+import test_tabs { BrowserTab, css, role, wait }
+import ./screen { choose_film, open_film, place_on, turns_taken }
+
+with test_tabs
+
+type Hand = mouse | finger
+
+// Where a side's bead is in the window, while side A is lowest.
+fn bead_in_window(tab: BrowserTab, side: Int, sides: Int) -> (F64, F64) {
+  (angle, radius) = (tau * F64(side) / F64(sides), if sides == 4 { 1.045 } else { 1.125 })
+  (left, top) = place_on(tab, css("#film"), radius * angle.sin(), radius * angle.cos())
+  film = tab.bounding_box(css("#film"))
+  (film.x + left, film.y + top)
+}
+
+fn Hand.put_down(self, tab: BrowserTab, place: (F64, F64)) {
+  target = if tab.is_visible(role(:dialog)) { role(:dialog) } else { css("#film") }
+  box = tab.bounding_box(target)
+  if self == :finger {
+    tab.finger_down(target, place.0 - box.x, place.1 - box.y)
+  } else {
+    tab.point_at(target, place.0 - box.x, place.1 - box.y)
+    tab.pointer_down()
+  }
+}
+
+fn Hand.lift(self, tab: BrowserTab) {
+  if self == :finger { tab.finger_up() } else { tab.pointer_up() }
+}
+
+fn Hand.tap(self, tab: BrowserTab, place: (F64, F64)) {
+  @put_down(tab, place)
+  @lift(tab)
+}
+
+test "a double press on a dialog or beside it never reaches a bead, but a later press does" {
+  set_time_limit(5m)
+  (hand, width, film) = each((Hand.mouse, 1280, "Trefoil"), (Hand.finger, 390, "Undertow"))
+  key = each("g", "?")
+  (tab, board) = open_film(film, "")
+  tab.resize(width, 800)
+  for side in 1..board.sides {
+    tab.press(key)
+    place = bead_in_window(tab, side, board.sides)
+    hand.tap(tab, place)
+    wait(200ms)
+    hand.tap(tab, (place.0 + 3.0, place.1 - 2.0))
+    if tab.is_visible(role(:dialog)) { tab.press("escape") }
+    expect turns_taken(tab) == "0"
+
+    // The first press may have opened another film.
+    wait(600ms)
+    if tab.texts(css(".heading h2")) != [film] {
+      choose_film(tab, film)
+      wait(600ms)
+    }
+
+    hand.tap(tab, place)
+    expect turns_taken(tab) == "1"
+    tab.press("z")
+    wait(600ms)
+  }
+}
+
+test "a quick press on another bead counts, just after a press has closed a dialog" {
+  (tab, _) = open_film("Sunset", "")
+  tab.press("?")
+  Hand.mouse.tap(tab, bead_in_window(tab, 3, 4))
+  Hand.mouse.tap(tab, bead_in_window(tab, 1, 4))
+  expect tab.name_of(css("#film")).contains("side B lowest")
+}
