@@ -7,6 +7,13 @@ import ./scene { paint_scene }
 import ./wand { new_sheet }
 import ./words { columns_in_words }
 
+// Two presses that come this soon and this close together are one double click or tap.
+const double_press_ms = 500.0
+const double_press_pixels = 40.0
+
+// The latest press on something that covered the wand.
+var press_over_wand: PointerEvent? = none
+
 pub view Stage() {
   live columns = columns_in_words(play.wand.layout, play.game.lowest, play.game.film.thicknesses())
 
@@ -14,12 +21,26 @@ pub view Stage() {
     id="film"
     role="img"
     aria-label="The film, with side {play.game.lowest.letter} lowest. Its columns are {@columns}."
-    on.pointerdown={if event.button == 0 { play.grab(event.id, point_of(event)) }}
+    on.pointerdown={grab(event)}
     on.pointermove={play.drag(event.id, point_of(event))}
     on.pointerup={play.release(event.id)}
     on.pointercancel={play.let_go()}
     on.mount={await animate(element)}
   ></canvas>
+}
+
+pub fn note_press_over_wand(event: PointerEvent) { @press_over_wand = event }
+
+// The first half of a double click may have closed a dialog. Stet keeps the second half from a
+// button that lay behind it, but not from a canvas.
+fn grab(event: PointerEvent) {
+  if @press_over_wand is some(first) and is_double_press(first, event) { return }
+  if event.button == 0 { play.grab(event.id, point_of(event)) }
+}
+
+fn is_double_press(first: PointerEvent, second: PointerEvent) -> Bool {
+  distance = (second.client_x - first.client_x).hypot(second.client_y - first.client_y)
+  second.time_stamp - first.time_stamp < double_press_ms and distance < double_press_pixels
 }
 
 // A release is never reported if it comes while a menu or another window has the pointer.
