@@ -71,3 +71,13 @@ test "a quick press on another bead counts, just after a press has closed a dial
   Hand.mouse.tap(tab, bead_in_window(tab, 1, 4))
   expect tab.name_of(css("#film")).contains("side B lowest")
 }
+
+test "a drag that's let go behind the help takes no turn" {
+  (tab, _) = open_film("Sunset", "")
+  Hand.mouse.put_down(tab, bead_in_window(tab, 3, 4))
+  tab.point_at(css("#film"), 390.0, 570.0)
+  tab.press("?")
+  tab.pointer_up()
+  tab.press("escape")
+  expect turns_taken(tab) == "0"
+}
