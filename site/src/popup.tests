@@ -26,6 +26,15 @@ fn Hand.put_down(self, tab: BrowserTab, place: (F64, F64)) {
   }
 }
 
+fn Hand.drag_to(self, tab: BrowserTab, place: (F64, F64)) {
+  film = tab.bounding_box(css("#film"))
+  if self == :finger {
+    tab.finger_move(css("#film"), place.0 - film.x, place.1 - film.y)
+  } else {
+    tab.point_at(css("#film"), place.0 - film.x, place.1 - film.y)
+  }
+}
+
 fn Hand.lift(self, tab: BrowserTab) {
   if self == :finger { tab.finger_up() } else { tab.pointer_up() }
 }
@@ -75,9 +84,36 @@ test "a quick press on another bead counts, just after a press has closed a dial
 test "a drag that's let go behind the help takes no turn" {
   (tab, _) = open_film("Sunset", "")
   Hand.mouse.put_down(tab, bead_in_window(tab, 3, 4))
-  tab.point_at(css("#film"), 390.0, 570.0)
+  Hand.mouse.drag_to(tab, bead_in_window(tab, 0, 4))
   tab.press("?")
   tab.pointer_up()
   tab.press("escape")
   expect turns_taken(tab) == "0"
+}
+
+test "any dialog takes the wand out of the hand that holds it, which can then take it again" {
+  set_time_limit(5m)
+  (hand, is_dragging) = (each(Hand.mouse, Hand.finger), each(true, false))
+  (tab, _) = open_film("Undertow", "")
+  tab.resize(390, 800)
+  (bead, bottom) = (bead_in_window(tab, 1, 4), bead_in_window(tab, 0, 4))
+  for (focused, key, lifts_behind_it) in [
+    ("Mute", "g", true), ("Mute", "?", false), ("Films", "enter", false),
+    ("How to play", "enter", true),
+  ] {
+    hand.put_down(tab, bead)
+    if is_dragging { hand.drag_to(tab, bottom) }
+    tab.press_in(focused, key)
+    expect tab.is_visible(role(:dialog))
+    if lifts_behind_it { hand.lift(tab) }
+    tab.press("escape")
+    if not lifts_behind_it { hand.lift(tab) }
+    expect turns_taken(tab) == "0"
+    wait(600ms)
+  }
+
+  hand.put_down(tab, bead)
+  if is_dragging { hand.drag_to(tab, bottom) }
+  hand.lift(tab)
+  expect tab.name_of(css("#film")).contains("side B lowest")
 }
