@@ -119,3 +119,9 @@ test "a white thread is painted where the liquid pools, and turns with the wand"
   wait(2s)
   expect [-0.184, 0.184].map(x => color_on(tab, css("#film"), x, 0.0) == "6") == [false, true]
 }
+
+test "the whole wand can be seen on a phone that's held sideways" {
+  tab = open_game()
+  tab.resize(667, 331)
+  expect tab.bounding_box(css("#film")).height <= 331.0
+}
