@@ -60,7 +60,6 @@ main {
 .stage {
   position: relative;
   grid-area: stage;
-  min-height: 18rem;
   overflow: hidden;
   border: 1px solid var(--edge);
   border-radius: 1.5rem;
@@ -135,7 +134,8 @@ dialog h2 {
   font-size: 1.6rem;
 }
 
-@media (width < 44rem) {
+/* A swipe on the stage turns the wand, so it never fills the window: a finger needs room to scroll. */
+@media (width < 44rem), (height < 34rem) {
   .page {
     gap: 0.25rem;
     padding: 0.5rem 0.75rem 1rem;
@@ -144,7 +144,7 @@ dialog h2 {
   main {
     grid-template:
       "heading target" minmax(9.25rem, auto)
-      "stage stage" min(88vw, 28rem)
+      "stage stage" min(88vw, 28rem, 80svh)
       "turns turns" minmax(3.75rem, auto)
       "tools tools" auto
       "advice advice" auto
@@ -153,5 +153,21 @@ dialog h2 {
       / minmax(0, 1fr) 9rem;
     align-content: start;
     gap: 0.6rem;
+  }
+}
+
+/* A phone that's held sideways. */
+@media (width >= 35rem) and (height < 34rem) {
+  main {
+    grid-template:
+      "stage heading target" minmax(9.25rem, 1fr)
+      "stage turns turns" minmax(3.75rem, auto)
+      "advice tools tools" auto
+      "counts key key" auto
+      / minmax(0, 1fr) minmax(9rem, 25%) minmax(9rem, 25%);
+  }
+
+  .stage {
+    height: calc(100svh - 3.5rem);
   }
 }

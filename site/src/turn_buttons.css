@@ -1,4 +1,5 @@
 .turns {
+  container-type: inline-size;
   display: flex;
   grid-area: turns;
   gap: clamp(0.25rem, 1vw, 0.75rem);
@@ -15,7 +16,7 @@ button {
   border: 1px solid #ffffff30;
   border-radius: 1rem;
   background: #2a2450;
-  font-size: clamp(0.8rem, 3vw, 1.05rem);
+  font-size: clamp(0.8rem, 3.5cqi, 1.05rem);
 }
 
 button:enabled:hover {
