@@ -84,7 +84,6 @@ pub fn Game.would_burst(self, side: Side) -> Bool {
 
 // Every turn that bursts the film was warned of, and no other turn was.
 pub proof fn warnings_are_right(game: Game, side: Side) {
-  require game.outcome() == :playing
   claim game.would_burst(side) == (game.after(side)?.outcome() == some(:burst))
 }
 
