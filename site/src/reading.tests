@@ -5,11 +5,14 @@ import test_tabs { BrowserTab, TestColor, css }
 import ./model { Cell }
 import ./screen { color_on, is_white, place_on }
 
-const figures = ["0", "1", "2", "3", "4", "5", "6", "7", "8", "9", "→"]
+// Some figures, and a picture of each in that order. The pictures fit DejaVu Sans Bold, so the
+// tests that read text need that to be the system's font.
+pub table Alphabet | figures: Str            | pictures: Str {
+  numbers          | "0 1 2 3 4 5 6 7 8 9 →" | number_pictures
+  letters          | "A B C D E F"           | letter_pictures
+}
 
-// A picture of each figure, in that order. They fit DejaVu Sans Bold, so the tests that read text
-// need that to be the system's font.
-const pictures = """
+const number_pictures = """
   ...###.. #####... .#####.. .#####.. ....##.. #######. ...####. ######## ..#####. ..####.. ........
   ..#####. #####... #######. ######## ...####. #######. .######. ######## .######. .######. ........
   .##..##. #..##... ##..#### .....### ...####. ###..... .###.... ....#### ###..### ###.###. ........
@@ -23,6 +26,20 @@ const pictures = """
   .######. ######## ######## #######. ....###. #######. .######. ..##.... #######. .#####.. ........
   ...###.. ######## ######## .#####.. ....###. .#####.. ..####.. ..##.... ..####.. .####... ........
   """
+const letter_pictures = """
+  ...##... #######. ...####. ######.. ######## ########
+  ...##... #######. .####### #######. ######## ########
+  ..####.. ###..##. .####### ##...##. ###..... ###.....
+  ..####.. ###..##. .###...# ##...##. ###..... ###.....
+  ..####.. #######. ###..... ##....## ######## ########
+  ..#####. #######. ###..... ##....## ######## ########
+  .##..##. ###..##. ##...... ##....## ######## ########
+  .##..##. ###..### ###..... ##....## ###..... ###.....
+  .######. ###..### ###..... ##...##. ###..... ###.....
+  .######. ###..### ####...# #######. ###..... ###.....
+  .#....## #######. .####### ######.. ######## ###.....
+  ##....## ######.. ..###### #####... ######## ###.....
+  """
 const picture_width = 8
 const picture_height = 12
 
@@ -35,7 +52,15 @@ const column_width = 0.06
 const least_contrast = 3.0
 
 // The text that's centered on a point, in a font of some size, with room for `length` figures.
-pub fn text_at(tab: BrowserTab, canvas: Str, x: F64, y: F64, size: F64, length: Int) -> Text {
+pub fn text_at(
+  tab: BrowserTab,
+  canvas: Str,
+  x: F64,
+  y: F64,
+  size: F64,
+  length: Int,
+  alphabet: Alphabet = :numbers,
+) -> Text {
   (width, height) = (size * figure_room * F64(length), size * figure_height)
   (left, top) = place_on(tab, canvas, x - width / 2.0, y - height / 2.0)
   (right, bottom) = place_on(tab, canvas, x + width / 2.0, y + height / 2.0)
@@ -50,10 +75,14 @@ pub fn text_at(tab: BrowserTab, canvas: Str, x: F64, y: F64, size: F64, length: 
       contrast(tab.color_at(canvas, across, down), background) >= least_contrast
     })
 
-    if ink.has(true) { figure.push(ink) } else { text.add(name_of(replace(edit figure, []))) }
+    if ink.has(true) {
+      figure.push(ink)
+    } else {
+      text.add(name_of(replace(edit figure, []), alphabet))
+    }
   }
 
-  text + name_of(figure)
+  text + name_of(figure, alphabet)
 }
 
 // The number and the color of a patch's chip, or none if there's no chip's white rim.
@@ -67,18 +96,20 @@ pub fn chip_on(tab: BrowserTab, cell: Cell, pitch: F64) -> (Text, Text)? {
 fn middle_of(part: Int, count: Int) -> F64 { (F64(part) + 0.5) / F64(count) }
 
 // The figure that some columns of ink look most like, or "?" if they look like none.
-fn name_of(columns: [List<Bool>]) -> Text {
+fn name_of(columns: [List<Bool>], alphabet: Alphabet) -> Text {
   if columns.is_empty() { return "" }
-  scores = List.filled_by(figures.size, index => (figures[index], unlikeness(columns, index)))
+  figures = alphabet.figures.words().list()
+  scores =
+    List.filled_by(figures.size, index => (figures[index], unlikeness(columns, alphabet, index)))
   (figure, score) = scores.min_by(entry => entry.1) else panic("there are figures")
   if score > 33 { "?" } else { figure }
 }
 
 // The percentage of their area in which some ink and a figure's picture differ, at the same width.
-fn unlikeness(columns: [List<Bool>], figure: Int) -> Int {
+fn unlikeness(columns: [List<Bool>], alphabet: Alphabet, figure: Int) -> Int {
   width = columns.size * picture_width
   var differences = 0
-  for row, line in pictures.lines() {
+  for row, line in alphabet.pictures.lines() {
     dots = line.words().list()[figure]
     for across in 0..width {
       if columns[across / picture_width][row] != (dots[across / columns.size] == '#') {

@@ -1,7 +1,9 @@
+import math { tau }
 import test_tabs { BrowserTab, css, wait }
 import ./levels { levels }
 import ./model { Board }
-import ./screen { choose_film, has_color, open_game, patch_color }
+import ./reading { text_at }
+import ./screen { choose_film, has_color, open_film, open_game, patch_color }
 
 with test_tabs
 
@@ -44,5 +46,18 @@ fn expect_threads(tab: BrowserTab, canvas: Str, board: Board) {
         expect has_color(tab, canvas, x, y, thread_color) == (cell.pool != other.pool)
       }
     }
+  }
+}
+
+test "each bead has its side's letter, counterclockwise from the lowest, which alone is lit" {
+  set_time_limit(120s)
+  (name, turns, radius, letters) =
+    each(("Undertow", "D", 1.045, "DABC"), ("Trefoil", "C", 1.125, "CDEFAB"))
+  (tab, _) = open_film(name, turns)
+  for index, letter in letters.bytes {
+    angle = tau * F64(index) / F64(letters.size)
+    (x, y) = (radius * angle.sin(), radius * angle.cos())
+    expect text_at(tab, css("#film"), x, y, 0.1, 1, alphabet: :letters) == "{Char(letter)}"
+    expect has_color(tab, css("#film"), x, y - 0.06, (244, 240, 255)) == (index == 0)
   }
 }
