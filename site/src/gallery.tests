@@ -1,4 +1,5 @@
-import test_tabs { role, wait }
+import test_tabs { css, role, wait }
+import ./model { Board }
 import ./screen { choose_film, open_game, turn, turns_taken }
 
 with test_tabs
@@ -64,4 +65,25 @@ test "a double click on a film doesn't tap the bead that lies behind it" {
   tab.double_click("Dawn, 0 stars")
   expect tab.is_visible("Film 4 of 18")
   expect turns_taken(tab) == "0"
+}
+
+test "each film's picture has a dot of its goal's color where each patch lies" {
+  set_time_limit(5m)
+  tab = open_game()
+  tab.click("Films")
+  wait(1s)
+  for level in levels {
+    picture = `button[aria-label="` + level.name + `, 0 stars"] svg`
+    frame = tab.bounding_box(css(picture))
+    for (goal, fill) in [(2, "#f8c445"), (3, "#e246b0"), (4, "#35cf8d")] {
+      dots = tab.bounding_boxes(css("{picture} circle[fill='{fill}']"))
+      cells = Board(level).cells.filter(cell => cell.goal == goal)
+      expect dots.size == cells.size
+      for index, dot in dots {
+        x = (dot.x + dot.width / 2.0 - frame.x) / frame.width * 2.0 - 1.0
+        y = (dot.y + dot.height / 2.0 - frame.y) / frame.height * 2.0 - 1.0
+        expect x.is_near(cells[index].x, 0.02) and y.is_near(cells[index].y, 0.02)
+      }
+    }
+  }
 }
