@@ -6,13 +6,22 @@ A puzzle on a 2D canvas. A soap film's color shows its thickness. Turn the wand 
     stet prove          # proves the claims
     stet test           # runs the tests, most of which need Chromium
 
-It's written in Stet, whose pages are experimental. This one has only been tried in Chromium. The tests that read painted numbers need DejaVu Sans to be the system's font.
+It's written in Stet, whose pages are experimental. This one has only been tried in Chromium. The tests that read painted numbers and letters need DejaVu Sans to be the system's font.
+
+## Questions for the owner
+
+The brief doesn't settle these. Each says what the game does today, and then the alternative.
+
+- **Should an unfinished film be kept?** A reload, a visit to another film, or choosing a popped film in the gallery drops its turns and its Undo steps without asking. That also forgets the hints and wasted turns, so a hint, a reload and the hinted turn earn three stars on Sunset. Each film's try could be saved instead.
+- **Should a hint that names no turn cost a star?** "There's no match within 6 turns" costs one, as any hint does. It could be free.
+- **Should the game be playable by ear?** A screen reader gets each patch's number and the warnings of a pop, but not where the threads are or what a turn would do. Those could be put into words.
+- **Should the gallery's pictures carry numbers?** They're the only colors that don't. Larger pictures would have room.
 
 ## Playing
 
-Drag the wand around, tap a side's letter, press that letter's key, or use the buttons. Holding a drag or pointing at a button previews the turn. A patch that's still wrong wears a small chip of the color that it needs. Undo, Dip again and Hint are there when you're stuck, and `?` lists the keys.
+Drag the wand around, tap a side's letter, press that letter's key, or use the buttons. Holding a drag, or pointing at or tabbing to a button, previews the turn. A patch that's still wrong wears a small chip of the color that it needs. Undo, Dip again and Hint are there when you're stuck, and `?` lists the keys. Opening a dialog cancels a drag, and the second half of a double click on a dialog never turns the wand.
 
-A match earns a star, with one more for using no hint and one for making par. Turns that you take back count against par. Dipping again after a match starts a fresh try, and so does opening a film anew. Undo goes back up to 1,000 steps. The browser remembers your stars and which film you're on, but not the turns of an unfinished one.
+A match earns a star, with one more for using no hint and one for making par. Turns that you take back count against par. Dipping again while the film matches starts a fresh try. So does opening a film, unless it's the one in play and has neither matched nor popped. Undo goes back up to 1,000 steps. The browser remembers your stars and which film you're on, but not the turns of an unfinished one.
 
 ## The rules
 
@@ -50,7 +59,7 @@ These hold for every film, in calls that return. Nothing proves that a call ends
 **Undo, Dip again and stars** (attempt.stet, progress.stet)
 
 - Dip again brings back the film as it was dipped, with side A lowest and no turns taken. Undo, straight after a turn or a dip, brings back exactly the game before it. Several Undos in a row are only tested.
-- Each turn that's taken counts once against par, and each hint that's given is noted. Neither Undo nor Dip again takes those back. Starting a fresh try after a match is only tested.
+- Each turn that's taken counts once against par, and each hint that's given is noted. Neither Undo nor Dip again takes those back. That holds within one try. When a fresh try starts is only tested.
 - A try is worth three stars if it made par with no hint, two if it did one of those, and otherwise one.
 - Recording a result keeps the better one, and changes no other film's stars. That the page records one at a match, and only then, is only tested.
 
@@ -64,11 +73,12 @@ Many tests compare the game with model.tests, a plain version that shares only t
 
 - **Levels and hints.** On each of the 18 films, the solver's route is as long as its par, and following the hints on the page wins in that par.
 - **Undo and Dip again.** Generated runs of turns, hints, Undos and dips agree with the model. On four films, so do the page's counts, warnings, buttons, endings, stars and words for screen readers, after each key of a long, partly random session.
-- **Colors and threads.** On every film, after one turn, each patch's color and each border between patches is read back from both canvases. Liquid falls straight down the screen, and stops where the threads are laid out.
-- **Numbers.** Figures are read from the pixels, by lightness alone, and ink counts only at a contrast of 3 to 1. That covers patches of 1 to 10 units, targets, chips, a pop's zeros and a preview's "before→after". It's done on a few positions, with both shapes of wand, in a desktop's window.
-- **Controls.** Drags, taps and a preview's arrows work on both shapes of wand. The buttons, keys, interrupted touches and saving work, and the page fits a small phone.
+- **Colors and threads.** On every film, after one turn, each patch's color and each border between patches is read back from both canvases. Liquid falls straight down the screen, and stops where the threads are laid out. Each picture in the gallery has its film's goals.
+- **Numbers.** Figures are read from the pixels, by lightness alone, and ink counts only at a contrast of 3 to 1. That covers patches of 1 to 10 units, targets, chips, a pop's zeros and a preview's "before→after". It's done on a few positions, with both shapes of wand, in a desktop's window. The beads' letters are read in the same way.
+- **Controls.** Drags, taps and a preview's arrows work on both shapes of wand. The buttons, keys, interrupted touches and saving work. With a mouse or a finger, neither a double press on a dialog nor a hold that a dialog interrupts takes a turn.
+- **Layout.** In 30 windows from 320 by 256 to 1280 by 800, the whole wand fits and leaves room for a finger to scroll. A phone that's held sideways shows the wand, the target and the turns together.
 
-No test reads the letters on the beads or the gallery's pictures, and the animations were checked by eye. Nobody has listened to the sounds.
+The animations were checked by eye. Nobody has listened to the sounds.
 
 ## The code
 
