@@ -8,20 +8,41 @@ A puzzle on a 2D canvas. A soap film's color shows its thickness. Turn the wand 
 
 It's written in Stet, whose pages are experimental. This one has only been tried in Chromium. The tests that read painted numbers and letters need DejaVu Sans to be the system's font.
 
-## Questions for the owner
-
-The brief doesn't settle these. Each says what the game does today, and then the alternative.
-
-- **Should an unfinished film be kept?** A reload, a visit to another film, or choosing a popped film in the gallery drops its turns and its Undo steps without asking. That also forgets the hints and wasted turns, so a hint, a reload and the hinted turn earn three stars on Sunset. Each film's try could be saved instead.
-- **Should a hint that names no turn cost a star?** "There's no match within 6 turns" costs one, as any hint does. It could be free.
-- **Should the game be playable by ear?** A screen reader gets each patch's number and the warnings of a pop, but not where the threads are or what a turn would do. Those could be put into words.
-- **Should the gallery's pictures carry numbers?** They're the only colors that don't. Larger pictures would have room.
-
 ## Playing
 
 Drag the wand around, tap a side's letter, press that letter's key, or use the buttons. Holding a drag, or pointing at or tabbing to a button, previews the turn. A patch that's still wrong wears a small chip of the color that it needs. Undo, Dip again and Hint are there when you're stuck, and `?` lists the keys. Opening a dialog cancels a drag, and the second half of a double click on a dialog never turns the wand.
 
-A match earns a star, with one more for using no hint and one for making par. Turns that you take back count against par. Dipping again while the film matches starts a fresh try. So does opening a film, unless it's the one in play and has neither matched nor popped. Undo goes back up to 1,000 steps. The browser remembers your stars and which film you're on, but not the turns of an unfinished one.
+A match earns a star, with one more for using no hint and one for making par. "Turns" is the count that decides that star: every turn of the try, with those taken back. Once a hint has been taken, "Hint used" shows beside the counts for the rest of the try. Undo goes back up to 1,000 steps.
+
+### Tries
+
+- Each film keeps its own try: the patches, the lowest side, the Undo steps, the turns spent and whether a hint was used. Reloading, or opening that film again, carries on from there. A popped film stays popped until you undo or dip again.
+- Only a match ends a try. While a film matches, dipping again, reloading or opening it again starts a fresh one. Undoing a match carries on the same try, which is kept as any other.
+- The gallery marks each film whose unfinished try has spent a turn or a hint as "In progress", for screen readers too.
+- The browser also remembers your stars and which film you're on. Playing in one tab never loses another film's try, or any star.
+- **If two tabs play the same film, only the last change is kept,** with the rest of that tab's try. The other tab goes on showing its own until it opens the film again.
+- A saved try that can't be read, or that couldn't have come from playing that film, gives way to a fresh dip. It costs no star and no other film's try.
+- If storage is full, play goes on, with a notice that changes couldn't be saved.
+
+### Hints
+
+Every hint costs the star, and each says what to do. It changes neither the film nor the Undo steps, and comes within a second.
+
+- If there's a match within 6 turns, it names the first turn of a shortest way there.
+- Otherwise it gives the fewest Undos, up to 6, that bring back a film with a match within 6 turns: "There's no match within 6 turns of here. Undo 2 steps, or dip again."
+- If 6 Undos aren't enough, it says "There's no match within 6 turns of here. Dip again."
+
+### Seeing the colors
+
+Every color carries its number. In the gallery's pictures, that's in type of at least 10 px with a contrast of at least 3 to 1, in windows from 320 px wide. The gallery may scroll down, but never sideways.
+
+The game isn't meant to be playable by ear. A screen reader gets each patch's number and the warnings of a pop, but those words leave out the threads.
+
+### What must always hold
+
+- Reloading, or visiting another film, never changes an unfinished try or the stars that it will earn.
+- No star that you've earned is ever lost.
+- When a hint says to undo some steps, doing so brings you to a film whose hint names a turn, and fewer wouldn't.
 
 ## The rules
 
