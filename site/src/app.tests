@@ -148,6 +148,20 @@ test "any window can show the whole wand, and leaves room for a finger to scroll
   }
 }
 
+test "Hint used fits beside the counts, in each layout" {
+  set_time_limit(120s)
+  tab = open_game()
+  tab.set_reduced_motion(true)
+  choose_film(tab, "Ribbons")
+  tab.click("Hint")
+  for (width, height) in [(320, 640), (560, 320), (704, 544), (1280, 800)] {
+    tab.resize(width, height)
+    (counts, note) = (tab.bounding_box(css(".counts dl")), tab.bounding_box(css(".counts p")))
+    expect not note.overlaps(counts) and note.y < counts.y + counts.height
+    expect not tab.overflows_horizontally(css("html, .counts, .counts *"))
+  }
+}
+
 test "a phone that's held sideways shows the wand, the target and the turns together" {
   set_time_limit(120s)
   tab = open_game()

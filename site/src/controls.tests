@@ -37,7 +37,7 @@ test "Undo takes back a turn, even one that's still draining" {
   wait(400ms)
   tab.click("Undo")
   expect film_colors(tab) == "222 333 444"
-  expect tab.texts(css(".counts dd")) == ["3/9", "1", "1"]
+  expect tab.texts(css(".counts dd")) == ["3/9", "2", "1"]
 }
 
 test "dipping again starts over, and can be undone too" {
@@ -46,7 +46,7 @@ test "dipping again starts over, and can be undone too" {
   turn(tab, "DA")
   tab.click("Dip again")
   expect film_colors(tab) == "333 333 333"
-  expect tab.texts(css(".counts dd")) == ["3/9", "0", "1"]
+  expect tab.texts(css(".counts dd")) == ["3/9", "2", "1"]
   tab.click("Undo")
   expect film_colors(tab) == "221 432 643"
 }
@@ -57,4 +57,16 @@ test "a double click on Next film doesn't spend a turn of the new film" {
   wait(2s)
   tab.double_click("Next film")
   expect tab.is_visible("Film 2 of 18") and turns_taken(tab) == "0"
+}
+
+test "Turns counts those taken back, and the reminder of a shorter way doesn't" {
+  tab = open_game()
+  turn(tab, "C")
+  expect tab.has_text(css(".advice"), "There was a shorter way.")
+  tab.click("Dip again")
+  expect turns_taken(tab) == "1" and tab.has_text(css(".advice"), "Each turn, a patch passes")
+  turn(tab, "B")
+  wait(2s)
+  expect tab.texts(css(".counts dd")) == ["9/9", "2", "1"]
+  expect tab.texts(role(:alert)) == ["Matched! ★★☆ 1 turn wasted, and no hint."]
 }

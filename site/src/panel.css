@@ -28,11 +28,21 @@ dt {
 .counts {
   display: flex;
   grid-area: counts;
-  margin: 0;
+  align-items: center;
   text-align: center;
 }
 
-.counts > div {
+.counts > * {
+  margin: 0;
+}
+
+dl {
+  display: flex;
+  flex: 1;
+  gap: 0.5rem;
+}
+
+dl > div {
   flex: 1;
 }
 

@@ -13,11 +13,14 @@ pub view LevelHeading() {
 }
 
 pub view Counts() {
-  <dl class="counts">
-    <div><dt>"Matching"</dt><dd>"{play.game.matched_count()}/{play.game.target.size}"</dd></div>
-    <div><dt>"Turns"</dt><dd>{play.game.turns}</dd></div>
-    <div><dt>"Par"</dt><dd>{play.level.par}</dd></div>
-  </dl>
+  <div class="counts">
+    <dl>
+      <div><dt>"Matching"</dt><dd>"{play.game.matched_count()}/{play.game.target.size}"</dd></div>
+      <div><dt>"Turns"</dt><dd>{play.effort.turns}</dd></div>
+      <div><dt>"Par"</dt><dd>{play.level.par}</dd></div>
+    </dl>
+    if play.effort.had_hint { <p class="badge warning">"Hint used"</p> }
+  </div>
 }
 
 pub view ColorKey() {

@@ -65,7 +65,8 @@ fn expect_film_and_counts(tab: BrowserTab, model: Model) {
     == "The film, with side {letter(board.lowest)} lowest. Its columns are {film}."
   expect tab.name_of(css("#target")) == "The target. Its columns are {target}."
   expect tab.texts(css(".counts dd"))
-    == ["{board.matching()}/{board.cells.size}", "{board.turns}", "{model.level.par}"]
+    == ["{board.matching()}/{board.cells.size}", "{model.turns_spent}", "{model.level.par}"]
+  expect tab.is_visible("Hint used") == model.had_hint
 }
 
 fn expect_controls(tab: BrowserTab, model: Model) {

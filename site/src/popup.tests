@@ -51,23 +51,26 @@ test "a double press on a dialog or beside it never reaches a bead, but a later 
   (tab, board) = open_film(film, "")
   tab.resize(width, 800)
   for side in 1..board.sides {
+    spent = turns_taken(tab)
     tab.press(key)
     place = bead_in_window(tab, side, board.sides)
     hand.tap(tab, place)
     wait(200ms)
     hand.tap(tab, (place.0 + 3.0, place.1 - 2.0))
     if tab.is_visible(role(:dialog)) { tab.press("escape") }
-    expect turns_taken(tab) == "0"
 
     // The first press may have opened another film.
+    is_elsewhere = tab.texts(css(".heading h2")) != [film]
+    expect turns_taken(tab) == if is_elsewhere { "0" } else { spent }
     wait(600ms)
-    if tab.texts(css(".heading h2")) != [film] {
+    if is_elsewhere {
       choose_film(tab, film)
       wait(600ms)
     }
 
+    before = turns_taken(tab).to_int() else panic("Turns is a number")
     hand.tap(tab, place)
-    expect turns_taken(tab) == "1"
+    expect turns_taken(tab) == "{before + 1}"
     tab.press("z")
     wait(600ms)
   }

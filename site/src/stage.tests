@@ -87,6 +87,7 @@ fn is_lowest(tab: BrowserTab, letter: Str) -> Bool {
 test "a drag turns a round wand to the nearest of its six sides" {
   set_time_limit(120s)
   (tab, _) = open_film("Trefoil", "B")
+  var spent = 1
   for (degrees, letter) in [
     (25, "B"), (35, "C"), (85, "C"), (95, "D"), (200, "E"), (-25, "B"), (-35, "A"), (-95, "F"),
   ] {
@@ -94,10 +95,14 @@ test "a drag turns a round wand to the nearest of its six sides" {
     tab.point_at(css("#film"), from.0, from.1)
     tab.pointer_down()
     tab.point_at(css("#film"), to.0, to.1)
-    expect turns_taken(tab) == "1"
+    expect turns_taken(tab) == "{spent}"
     tab.pointer_up()
     expect is_lowest(tab, letter)
-    if letter != "B" { tab.press("z") }
+    if letter != "B" {
+      spent += 1
+      tab.press("z")
+    }
+
     wait(500ms)
   }
 }
@@ -105,15 +110,20 @@ test "a drag turns a round wand to the nearest of its six sides" {
 test "tapping a round wand's bead brings its side down, and tapping between two does nothing" {
   set_time_limit(120s)
   (tab, _) = open_film("Trefoil", "B")
+  var spent = 1
   for (degrees, letter) in [
     (0, "B"), (60, "A"), (90, "B"), (120, "F"), (180, "E"), (240, "D"), (300, "C"),
   ] {
     (left, top) = place_around(tab, degrees, 1.125)
     tab.finger_down(css("#film"), left, top)
-    expect turns_taken(tab) == "1"
+    expect turns_taken(tab) == "{spent}"
     tab.finger_up()
     expect is_lowest(tab, letter)
-    if letter != "B" { tab.press("z") }
+    if letter != "B" {
+      spent += 1
+      tab.press("z")
+    }
+
     wait(500ms)
   }
 }
