@@ -1,8 +1,16 @@
-import test_tabs { css, role, wait }
+import test_tabs { BrowserTab, css, role, wait }
 import ./levels { levels }
+import ./model { Model }
 import ./screen { choose_film, open_game, turn }
 
 expect levels.all(level => level.par <= hint_depth)
+
+const dead_end = "There's no match within 6 turns of here."
+
+fn hint_on(tab: BrowserTab) -> Text {
+  tab.click("Hint")
+  tab.texts(css(".advice"))[0]
+}
 
 test "hints lead to the match a turn at a time, and cost a star" with test_tabs {
   set_time_limit(120s)
@@ -46,8 +54,7 @@ test "a player who has gone astray is told to go back" with test_tabs {
   tab = open_game()
   turn(tab, "C")
   expect tab.has_text(css(".advice"), "There was a shorter way.")
-  tab.click("Hint")
-  expect tab.has_text(css(".advice"), "There's no match within 6 turns")
+  expect hint_on(tab) == "{dead_end} Undo 1 step, or dip again."
   tab.click("Undo")
   expect tab.has_text(css(".advice"), "Each turn, a patch passes")
 }
@@ -59,4 +66,43 @@ test "a hint searches the largest wand" with test_tabs {
   turn(tab, "D")
   tab.click("Hint")
   expect tab.has_text(css(".advice"), "There's no match within 6 turns")
+}
+
+test "a hint at a dead end counts the Undos that lead out of it" with test_tabs {
+  tab = open_game()
+  choose_film(tab, "Undertow")
+  turn(tab, "CBD")
+  expect hint_on(tab) == "{dead_end} Undo 2 steps, or dip again."
+  tab.click("Undo")
+  expect hint_on(tab) == "{dead_end} Undo 1 step, or dip again."
+  tab.click("Undo")
+  expect hint_on(tab) == "Turn side A down. The match is 1 turn away."
+}
+
+test "a hint says to dip again once six Undos aren't enough" with test_tabs {
+  tab = open_game()
+  turn(tab, "DBDBDB")
+  expect hint_on(tab) == "{dead_end} Undo 6 steps, or dip again."
+  turn(tab, "D")
+  expect hint_on(tab) == "{dead_end} Dip again."
+}
+
+type Wandering = List<Side> where it.size <= 12
+
+// The model's search is too slow for the larger films.
+test "a hint's count of Undos agrees with the model" (film: u8, sides: Wandering) {
+  set_time_limit(5m)
+  level = levels[[0, 2, 3, 4, 5][Int(film) % 5]]
+  var attempt = Attempt(level.dip()), model = Model(level)
+  for side in sides {
+    if attempt.game.after(side)?.outcome() != some(:playing) { continue }
+    expect attempt.turn(side)
+    model.turn(Int(side))
+  }
+
+  match hint_for(attempt) {
+    :turn(side, turns) => expect model.board.after(Int(side)).can_win(turns - 1)
+    :undo(steps) => expect steps > 0 and model.undos_needed() == steps
+    :dip_again => expect model.undos_needed() is none
+  }
 }

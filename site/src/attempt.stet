@@ -1,6 +1,5 @@
 // One try for a film's stars: the game, the steps that can be undone, and the effort so far.
 import extra/undo { History }
-import ./advice { hint_for }
 import ./game { Game }
 import ./progress { Effort }
 import ./shape { Side }
@@ -21,7 +20,7 @@ pub fn Attempt.turn(edit self, side: Side) -> Bool {
   claim if result {
     (old @game).after(side) == @game
       and @can_undo()
-      and game_after_undo(self) == old @game
+      and @after_undo().game == old @game
       and @effort.turns == old @effort.turns + 1
       and @effort.had_hint == old @effort.had_hint
   } else {
@@ -40,7 +39,7 @@ pub fn Attempt.dip_again(edit self) -> Bool {
   claim if result {
     @game == Game(old @game.dipped, old @game.target)
       and @can_undo()
-      and game_after_undo(self) == old @game
+      and @after_undo().game == old @game
       and @effort == old @effort
   } else {
     identical(self, old self)
@@ -62,20 +61,21 @@ pub fn Attempt.undo(edit self) {
   @history.undo(edit @game)
 }
 
-// It's none once the game is over.
-pub fn Attempt.take_hint(edit self) -> Text? {
-  claim (result is not none) == (@game.outcome() == :playing)
-  claim @effort.had_hint == (old @effort.had_hint or result is not none)
+// Notes that a hint was given. Returns false once the game is over, when there's none to give.
+pub fn Attempt.take_hint(edit self) -> Bool {
+  claim result == (@game.outcome() == :playing)
+  claim @effort.had_hint == (old @effort.had_hint or result)
   claim @effort.turns == old @effort.turns
   claim @game == old @game and identical(@history, old @history)
 
-  if @game.outcome() != :playing { return none }
+  if @game.outcome() != :playing { return false }
   @effort.had_hint = true
-  hint_for(@game)
+  true
 }
 
 // A claim can't call `undo` itself, since that edits its attempt.
-fn game_after_undo(take attempt: Attempt) -> Game {
+pub fn Attempt.after_undo(self) -> Attempt {
+  var attempt = self
   attempt.undo()
-  attempt.game
+  attempt
 }

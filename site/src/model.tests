@@ -70,6 +70,16 @@ fn Board.flow(self, from: Cell, to: Cell) -> Int {
   if from.units >= 4 { 2 } else { 1 }
 }
 
+// Tries every sequence of turns.
+pub fn Board.can_win(self, turns: Int) -> Bool {
+  if @is_won() { return true }
+  for side in 0..@sides {
+    if turns > 0 and @allows(side) and @after(side).can_win(turns - 1) { return true }
+  }
+
+  false
+}
+
 // One try at a level.
 pub data Model {
   level: Level,
@@ -103,3 +113,9 @@ pub fn Model.take_hint(edit self) {
 }
 
 pub fn Model.stars(self) -> Int { 3 - Int(@had_hint) - Int(@turns_spent > @level.par) }
+
+// The fewest Undos, up to 6, that bring back a film with a match within 6 turns.
+pub fn Model.undos_needed(self) -> Int? {
+  boards = [@board] + @earlier.reversed()
+  boards[..min(boards.size, 7)].find_where(board => board.can_win(6))
+}

@@ -1,4 +1,5 @@
 // The level that's being played, and all that a player can do to it.
+import ./advice { hint_for }
 import ./attempt { Attempt }
 import ./game { Outcome }
 import ./grip { Grip }
@@ -89,7 +90,9 @@ pub fn choose_level(index: Int) {
   forget_plans()
 }
 
-pub fn ask_for_hint() { @hint = @attempt.take_hint() }
+pub fn ask_for_hint() {
+  if @attempt.take_hint() { @hint = hint_for(@attempt).words() }
+}
 
 task announce_ending {
   restart on @ending
