@@ -53,7 +53,10 @@ pub fn Attempt.dip_again(edit self) -> Bool {
 
 pub fn Attempt.can_undo(self) -> Bool { @history.can_undo() }
 
-pub fn Attempt.undo(edit self) {
+// Returns false if there's no step to undo.
+pub fn Attempt.undo(edit self) -> ignorable Bool {
+  claim result == old @can_undo()
+
   // Going back never wins back a star.
   claim @effort == old @effort
   claim if not old @can_undo() { @game == old @game }

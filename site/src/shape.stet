@@ -1,4 +1,5 @@
 // The two shapes of wand, their sides, and which way is downhill when each side is lowest.
+import json { Json }
 
 pub table Shape | side_count: Int {
   square        | 4
@@ -15,6 +16,8 @@ pub table Side | letter: Str {
   e            | "E"
   f            | "F"
 }
+
+pub Side is Json
 
 // Where a patch lies when side A is lowest. A round wand's patches are hexagons, and its rows are
 // half a patch apart, so the patch straight below another is two rows down.
