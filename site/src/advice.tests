@@ -72,6 +72,7 @@ test "a hint at a dead end counts the Undos that lead out of it" with test_tabs 
   tab = open_game()
   choose_film(tab, "Undertow")
   turn(tab, "CBD")
+  tab.reload()
   expect hint_on(tab) == "{dead_end} Undo 2 steps, or dip again."
   tab.click("Undo")
   expect hint_on(tab) == "{dead_end} Undo 1 step, or dip again."

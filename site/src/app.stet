@@ -7,7 +7,7 @@ import ./help { Help }
 import ./keys { commands_for }
 import ./panel { Advice, ColorKey, Counts, LevelHeading }
 import ./play
-import ./saved
+import ./saved { TrySlots }
 import ./stage { Stage }
 import ./target { Target }
 
@@ -38,6 +38,7 @@ fn press(event: KeyEvent) {
 
 view Page() {
   <div class="page dark" on.keydown={press(event)}>
+    <TrySlots/>
     <TopBar/>
     <main>
       <LevelHeading/>

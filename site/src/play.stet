@@ -1,8 +1,8 @@
 // The level that's being played, and all that a player can do to it.
 import ./advice { hint_for }
-import ./attempt { Attempt }
 import ./game { Outcome }
 import ./grip { Grip }
+import ./journal { Journal, Step }
 import ./levels { levels }
 import ./point { Point }
 import ./pose { Pose }
@@ -12,14 +12,18 @@ import ./sounds
 import ./wand { Wand }
 
 pub var level_index = saved.current_level()
-var attempt = Attempt(levels[@level_index].dip())
+var journal = saved.kept_try(levels[@level_index])
 pub var hint: Text? = none
-pub var pose = Pose.at_rest(@attempt.game)
+pub var pose = Pose.at_rest(@journal.attempt.game)
+
+// Whether the player has yet to do anything to the film since it was opened.
+var is_untouched = true
 
 // The side whose button the pointer or the focus is on.
 var aimed: Side? = none
 var grip: Grip? = none
 
+live attempt = @journal.attempt
 pub live game = @attempt.game
 pub live effort = @attempt.effort
 pub live level = levels[@level_index]
@@ -49,8 +53,16 @@ pub fn release(pointer: Int) {
   let_go()
 }
 
+// Returns false if the step changes nothing.
+fn take_step(step: Step) -> ignorable Bool {
+  if not @journal.add(step) { return false }
+  saved.keep_try(@level, @journal)
+  @is_untouched = false
+  true
+}
+
 pub fn turn(side: Side) {
-  if not @attempt.turn(side) { return }
+  if not take_step(:turn(side)) { return }
   forget_plans()
   sounds.drip()
   if @game.outcome() == :matched { saved.record_match(@level, @stars) }
@@ -68,36 +80,44 @@ pub fn let_go() {
 }
 
 pub fn take_back() {
-  @attempt.undo()
+  take_step(:undo)
   forget_plans()
 }
 
 // After a match, this is a fresh try for stars. Otherwise it's a step that can be undone.
 pub fn dip_again() {
   if @game.outcome() == :matched {
-    choose_level(@level_index)
-  } else if @attempt.dip_again() {
+    open(@level_index, Journal(@level.dip()))
+    saved.keep_try(@level, @journal)
+  } else if take_step(:dip_again) {
     forget_plans()
   }
 }
 
 pub fn choose_level(index: Int) {
-  if index == @level_index and @game.outcome() == :playing { return }
+  kept = saved.kept_try(levels[index])
+  if index != @level_index or kept.steps != @journal.steps { open(index, kept) }
+}
+
+fn open(index: Int, take opened: Journal) {
   saved.set_current_level(levels[index])
   @level_index = index
-  @attempt = Attempt(levels[index].dip())
+  @journal = opened
+  @is_untouched = true
   @pose = Pose.at_rest(@game)
   forget_plans()
 }
 
 pub fn ask_for_hint() {
-  if @attempt.take_hint() { @hint = hint_for(@attempt).words() }
+  take_step(:hint)
+  if @game.outcome() == :playing { @hint = hint_for(@attempt).words() }
 }
 
 task announce_ending {
   restart on @ending
 
-  sounds.announce(@ending)
+  // A film that's opened popped doesn't pop again.
+  if not @is_untouched { sounds.announce(@ending) }
 }
 
 task chase_the_game {

@@ -6,7 +6,8 @@ import ./screen { choose_film, open_game }
 with test_tabs
 
 // After each key, all that the page says has to agree with the model. Each session first plays
-// into a pop and back, then wanders, and at last wins and wanders on from there.
+// into a pop and back, then wanders, and at last wins and wanders on from there. Besides the keys,
+// "!" reloads the page, and ">" visits another film and comes back.
 test "a long session of keys agrees with the model" {
   set_time_limit(5m)
   (index, popping, winning) =
@@ -18,9 +19,9 @@ test "a long session of keys agrees with the model" {
   var session = Session { tab, model: Model(levels[index]) }
   session.press(popping)
   expect session.model.board.has_popped()
-  session.press("hrzz" + random_keys(index, 25) + "r" + winning)
+  session.press("!hrzz" + random_keys(index, 25) + "!>r" + winning)
   expect session.model.board.is_won()
-  session.press("hz" + random_keys(index + 100, 15))
+  session.press("hz" + random_keys(index + 100, 15) + ">!")
   tab.press("g")
   expect tab.is_visible("You have {session.best} of 54 stars.")
 }
@@ -35,7 +36,12 @@ data Session { tab: BrowserTab, model: Model, best: Int = 0, shows_hint: Bool = 
 
 fn Session.press(edit self, keys: Str) {
   for key in keys.bytes {
-    @tab.press("{Char(key)}")
+    match key {
+      '!' => @tab.reload()
+      '>' => for name in ["Sunset", @model.level.name] { choose_film(@tab, name) }
+      else => @tab.press("{Char(key)}")
+    }
+
     @follow(key)
     wait(250ms)
     expect_film_and_counts(@tab, @model)
@@ -47,7 +53,8 @@ fn Session.press(edit self, keys: Str) {
 fn Session.follow(edit self, key: u8) {
   match key {
     'z' => @model.undo()
-    'r' if @model.board.is_won() => @model = Model(@model.level)
+    'r' | '!' | '>' if @model.board.is_won() => @model = Model(@model.level)
+    '!' | '>' => {}
     'r' if @model.board.turns > 0 => @model.dip_again()
     'h' if not @model.board.is_over() => @model.take_hint()
     'a'..='f' if @model.board.allows(key - 'a') => @model.turn(key - 'a')

@@ -70,10 +70,9 @@ pub fn turn(tab: BrowserTab, letters: Str) {
 
 pub fn turns_taken(tab: BrowserTab) -> Text { tab.texts(css(".counts dd"))[1] }
 
-// Opens a film that hasn't been matched yet.
 pub fn choose_film(tab: BrowserTab, name: Str) {
   tab.click("Films")
-  tab.click("{name}, 0 stars")
+  tab.click(css(".films button[aria-label^='{name},']"))
 }
 
 // Opens a film and brings down some sides, such as "BD". The board is what it should then show.

@@ -1,0 +1,187 @@
+import test_tabs { BrowserTab, css, open_blank_tab, role, wait }
+import ./screen { choose_film, film_colors, open_game, turn, turns_taken }
+
+with test_tabs
+
+const fresh_sash = "The film, with side A lowest. Its columns are 3 2 1, 4 3 2, 3 5 5."
+const full_notice = "Your changes couldn't be saved on this device."
+
+// The lowest side and the turns spent, as in "C 1".
+fn side_and_turns(tab: BrowserTab) -> Text {
+  "{tab.name_of(css("#film")).words().list()[4]} {turns_taken(tab)}"
+}
+
+fn side_and_turns_on(tab: BrowserTab, film: Str) -> Text {
+  choose_film(tab, film)
+  side_and_turns(tab)
+}
+
+fn ending(tab: BrowserTab) -> Text {
+  wait(2s)
+  tab.texts(css(".ending p")).join("")
+}
+
+test "a reload keeps a try's turns and its hint, until it has matched" {
+  set_time_limit(120s)
+  tab = open_game()
+  tab.click("Hint")
+  turn(tab, "C")
+  tab.reload()
+  expect tab.name_of(css("#film"))
+    == "The film, with side C lowest. Its columns are 2 3 4, 2 3 4, 2 3 4."
+  expect film_colors(tab) == "222 333 444"
+  expect turns_taken(tab) == "1" and tab.is_visible("Hint used")
+  tab.click("Undo")
+  turn(tab, "B")
+  expect ending(tab) == "Matched! ★☆☆ 1 turn wasted, with a hint." and turns_taken(tab) == "2"
+  tab.reload()
+  expect film_colors(tab) == "333 333 333" and side_and_turns(tab) == "A 0"
+  expect tab.is_disabled("Undo") and not tab.is_visible("Hint used")
+  turn(tab, "B")
+  expect ending(tab) == "Matched! ★★★ No turn wasted, and no hint."
+}
+
+test "a popped film stays popped" {
+  set_time_limit(120s)
+  tab = open_game()
+  choose_film(tab, "Sash")
+  tab.press("b")
+  expect ending(tab) == "Pop! A patch drained to zero."
+  choose_film(tab, "Sash")
+  expect ending(tab) == "Pop! A patch drained to zero."
+  tab.reload()
+  expect ending(tab) == "Pop! A patch drained to zero."
+  choose_film(tab, "Jewel")
+  choose_film(tab, "Sash")
+  expect ending(tab) == "Pop! A patch drained to zero."
+  tab.click("Take it back")
+  turn(tab, "CDA")
+  expect ending(tab) == "Matched! ★★☆ 1 turn wasted, and no hint." and turns_taken(tab) == "4"
+}
+
+test "a dip that's part of a try can be undone after a reload" {
+  set_time_limit(120s)
+  tab = open_game()
+  turn(tab, "C")
+  tab.click("Dip again")
+  tab.reload()
+  expect film_colors(tab) == "333 333 333" and side_and_turns(tab) == "A 1"
+  tab.click("Undo")
+  expect side_and_turns(tab) == "C 1"
+  tab.click("Dip again")
+  turn(tab, "B")
+  expect ending(tab) == "Matched! ★★☆ 1 turn wasted, and no hint." and turns_taken(tab) == "2"
+}
+
+test "a match that's undone carries on its try, and one that's dipped again doesn't" {
+  tab = open_game()
+  turn(tab, "B")
+  (tool, kept) = each(("Undo", "A 1"), ("Dip again", "A 0"))
+  tab.click(tool)
+  tab.reload()
+  expect side_and_turns(tab) == kept
+  tab.click("Films")
+  expect tab.is_visible("You have 3 of 54 stars.")
+}
+
+test "two tabs keep each other's tries" {
+  set_time_limit(5m)
+  (first, second) = (open_game(), open_game())
+  choose_film(first, "Sash")
+  turn(first, "C")
+  choose_film(second, "Undertow")
+  turn(second, "C")
+  turn(first, "D")
+  for tab in [open_game(), first, second] {
+    expect ["Sash", "Undertow"].map(film => side_and_turns_on(tab, film)) == ["D 2", "C 1"]
+  }
+}
+
+test "of two tabs on one film, the last to change it is kept" {
+  set_time_limit(5m)
+  (first, second) = (open_game(), open_game())
+  turn(first, "DA")
+  turn(second, "C")
+  expect side_and_turns(first) == "A 2"
+
+  // Neither a key that does nothing nor leaving the film is a change.
+  first.press("a")
+  choose_film(first, each("Sunset", "Jewel"))
+  expect side_and_turns_on(first, "Sunset") == "C 1"
+  expect side_and_turns(open_game()) == "C 1"
+}
+
+test "a damaged try gives way to a fresh dip, and costs nothing else" {
+  set_time_limit(5m)
+  tab = open_game()
+  turn(tab, "B")
+  for film in ["Undertow", "Sash"] {
+    choose_film(tab, film)
+    turn(tab, "C")
+  }
+
+  expect tab.stored(:local, "try/Sash") == `[{"turn":"c"}]`
+  for damage in [`[{"turn":"c`, `{"turns":-1}`, `[{"turn":"f"}]`, `["hint","undo"]`] {
+    tab.store(:local, "try/Sash", damage, is_heard: false)
+    tab.reload()
+    expect tab.name_of(css("#film")) == fresh_sash and turns_taken(tab) == "0"
+    expect tab.is_disabled("Undo") and not tab.is_visible("Hint used")
+    turn(tab, "C")
+    tab.reload()
+    expect side_and_turns(tab) == "C 1"
+  }
+
+  expect side_and_turns_on(tab, "Undertow") == "C 1"
+  tab.click("Films")
+  expect tab.is_visible("Sunset, 3 stars")
+}
+
+test "the stars and the film that were saved before there were tries still load" {
+  tab = open_blank_tab()
+  tab.store(:local, "progress", `{"best":{"Sunset":3,"Rose":1},"current_level":"Sash"}`)
+  tab.visit("/")
+  expect tab.name_of(css("#film")) == fresh_sash
+  tab.click("Films")
+  expect tab.is_visible("Rose, 1 star") and tab.is_visible("You have 4 of 54 stars.")
+}
+
+test "while storage is full, play goes on with a notice, and a try is saved once there's room" {
+  set_time_limit(120s)
+  tab = open_game()
+  tab.set_storage_full(true)
+  expect not tab.has_text(css("body"), full_notice)
+  tab.press("c")
+  expect tab.has_text(role(:alert), full_notice)
+  choose_film(tab, "Sash")
+  expect side_and_turns_on(tab, "Sunset") == "C 1"
+  choose_film(tab, "Sash")
+  tab.set_storage_full(false)
+  tab.press("c")
+  tab.reload()
+  expect ["Sunset", "Sash"].map(film => side_and_turns_on(tab, film)) == ["C 1", "C 1"]
+}
+
+test "a save that's tried again doesn't replace another tab's later change" {
+  set_time_limit(5m)
+  (first, second) = (open_game(), open_game())
+  first.set_storage_full(true)
+  first.press("c")
+  first.set_storage_full(false)
+  turn(second, "DA")
+  choose_film(first, "Sash")
+  first.press("c")
+  expect side_and_turns_on(open_game(), "Sunset") == "A 2"
+}
+
+test "a tab that slept through others' changes neither erases them nor misses them" {
+  set_time_limit(120s)
+  tab = open_game()
+  tab.hide()
+  for film in ["Sash", "Undertow"] {
+    tab.store(:local, "try/{film}", `[{"turn":"c"}]`, is_heard: false)
+  }
+
+  tab.show()
+  turn(tab, "D")
+  expect ["Sash", "Undertow"].map(film => side_and_turns_on(tab, film)) == ["C 1", "C 1"]
+}
