@@ -6,6 +6,7 @@
 
 button {
   display: grid;
+  align-content: start;
   justify-items: center;
   gap: 0.1rem;
   height: auto;

@@ -14,8 +14,10 @@ pub view Gallery(on.close) {
     <div class="films">
       for index, level in levels key index {
         stars = saved.stars(level)
+        is_begun = saved.kept_try(level).attempt.effort.is_spent()
+        mark = if is_begun { ", in progress" } else { "" }
         <button
-          aria-label="{level.name}, {stars.with_noun("star", "stars")}"
+          aria-label="{level.name}, {stars.with_noun("star", "stars")}{mark}"
           aria-current={index == play.level_index}
           on.click={
             play.choose_level(index)
@@ -25,6 +27,7 @@ pub view Gallery(on.close) {
           <Thumbnail level={level}/>
           "{index + 1}. {level.name}"
           <Stars count={stars}/>
+          if is_begun { <span class="badge primary">"In progress"</span> }
         </button>
       }
     </div>

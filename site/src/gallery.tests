@@ -1,4 +1,4 @@
-import test_tabs { css, role, wait }
+import test_tabs { BrowserTab, css, role, wait }
 import ./model { Board }
 import ./screen { choose_film, open_game, turn, turns_taken }
 
@@ -37,6 +37,63 @@ test "choosing the film that's under way goes back to it" {
   turn(tab, "C")
   choose_film(tab, "Sunset")
   expect turns_taken(tab) == "1"
+}
+
+// The films that the gallery marks. Its words for screen readers have to mark the same ones.
+fn marked_films(tab: BrowserTab) -> List<Text> {
+  tab.click("Films")
+  var names = List<Text>()
+  for level in levels {
+    button = css(".films button[aria-label^='{level.name},']")
+    is_marked = tab.has_text(button, "In progress")
+    expect tab.name_of(button).ends_with(", in progress") == is_marked
+    if is_marked { names.push(level.name) }
+  }
+
+  tab.click("Close")
+  names
+}
+
+test "each film keeps its own try, and is marked until it matches" {
+  set_time_limit(5m)
+  tab = open_game()
+  choose_film(tab, "Sash")
+  turn(tab, "CD")
+  choose_film(tab, "Undertow")
+  turn(tab, "C")
+  expect marked_films(tab) == ["Undertow", "Sash"]
+  choose_film(tab, "Sash")
+  expect tab.name_of(css("#film"))
+    == "The film, with side D lowest. Its columns are 2 3 6, 5 6 1, 2 1 2."
+  expect turns_taken(tab) == "2"
+  turn(tab, "A")
+  wait(2s)
+  expect tab.texts(role(:alert)) == ["Matched! ★★★ No turn wasted, and no hint."]
+  expect marked_films(tab) == ["Undertow"]
+  choose_film(tab, "Undertow")
+  expect tab.name_of(css("#film")).contains("side C lowest") and turns_taken(tab) == "1"
+  choose_film(tab, "Sash")
+  expect tab.name_of(css("#film")).contains("side A lowest") and turns_taken(tab) == "0"
+}
+
+test "a hint, an undone turn, a pop and another tab's turn each mark a film, but damage doesn't" {
+  set_time_limit(5m)
+  tab = open_game()
+  expect marked_films(tab).is_empty()
+  for (film, keys) in [("Sunset", "h"), ("Undertow", "cz"), ("Dawn", "zra"), ("Sash", "b")] {
+    choose_film(tab, film)
+    for key in keys.chars { tab.press("{key}") }
+  }
+
+  // Only Rose has a side E.
+  for film in ["Jewel", "Rose"] { tab.store(:local, "try/{film}", `[{"turn":"e"}]`) }
+  tab.store(:local, "try/Daisy", "[")
+  expect marked_films(tab) == ["Sunset", "Undertow", "Sash", "Rose"]
+
+  // An open tab holds on to the last try that it could read, so this damage shows after a reload.
+  tab.store(:local, "try/Undertow", "[")
+  tab.reload()
+  expect marked_films(tab) == ["Sunset", "Sash", "Rose"]
 }
 
 test "the last film leads to the gallery" {

@@ -5,8 +5,10 @@ pub const most_stars = 3
 
 pub type StarCount = Int where 0 <= it <= most_stars
 
-// All that has gone into a film since it was opened, including turns that were taken back.
+// All that has gone into a try, including turns that were taken back.
 pub data Effort { turns: Int = 0, had_hint: Bool = false }
+
+pub fn Effort.is_spent(self) -> Bool { @turns > 0 or @had_hint }
 
 // A match earns one star, another if it needed no hint, and another if no turn was wasted.
 pub fn Effort.stars(self, par: Int) -> StarCount {
