@@ -1,6 +1,6 @@
 .films {
   display: grid;
-  grid-template-columns: repeat(6, minmax(0, 1fr));
+  grid-template-columns: repeat(auto-fill, minmax(min(max(6.5rem, 104px), 100%), 1fr));
   gap: 0.5rem;
 }
 
@@ -21,13 +21,11 @@ button[aria-current="true"] {
 }
 
 svg {
-  width: 3.75rem;
-  height: 3.75rem;
   margin-bottom: 0.3rem;
+  font-weight: 700;
 }
 
-@media (width < 44rem) {
-  .films {
-    grid-template-columns: repeat(3, minmax(0, 1fr));
-  }
+text {
+  dominant-baseline: central;
+  text-anchor: middle;
 }

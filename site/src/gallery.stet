@@ -27,25 +27,33 @@ pub view Gallery(on.close) {
           <Thumbnail level={level}/>
           "{index + 1}. {level.name}"
           <Stars count={stars}/>
-          if is_begun { <span class="badge primary">"In progress"</span> }
+          if is_begun { <span class="badge warning">"In progress"</span> }
         </button>
       }
     </div>
   </Popup>
 }
 
+// A picture is drawn in pixels, and this many across. That gives the smallest patches 12 px type.
+const picture_size = 96.0
+
 view Thumbnail(level: Level) {
   live game = level.dip()
   live layout = Layout(@game.film)
 
-  <svg viewBox="-1 -1 2 2" aria-hidden="true">
+  unit = picture_size / 2.0
+
+  <svg
+    width={picture_size}
+    height={picture_size}
+    viewBox="{-unit} {-unit} {picture_size} {picture_size}"
+    font-size={@layout.pitch * unit * 0.7}
+    aria-hidden="true"
+  >
     for patch, center in @layout.centers key patch {
-      <circle
-        cx={center.x}
-        cy={center.y}
-        r={@layout.pitch * 0.47}
-        fill={band_of(@game.target[patch]).fill}
-      />
+      (place, band) = (center.times(unit), band_of(@game.target[patch]))
+      <circle cx={place.x} cy={place.y} r={@layout.pitch * unit * 0.47} fill={band.fill}/>
+      <text x={place.x} y={place.y} fill={band.ink}>{@game.target[patch]}</text>
     }
   </svg>
 }

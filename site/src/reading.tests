@@ -121,7 +121,7 @@ fn unlikeness(columns: [List<Bool>], alphabet: Alphabet, figure: Int) -> Int {
   100 * differences / (width * picture_height)
 }
 
-fn contrast(a: TestColor, b: TestColor) -> F64 {
+pub fn contrast(a: TestColor, b: TestColor) -> F64 {
   ratio = (luminance(a) + 0.05) / (luminance(b) + 0.05)
   max(ratio, 1.0 / ratio)
 }
