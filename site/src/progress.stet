@@ -47,5 +47,13 @@ pub fn Progress.record(edit self, level: Str, stars: StarCount) {
   if stars > @stars(level) { @best[level] = stars }
 }
 
+// Takes in the stars of another record, and keeps the better result on each level.
+pub fn Progress.pool(edit self, other: Progress) {
+  claim every name: Text { @stars(name) == max((old self).stars(name), other.stars(name)) }
+  claim @current_level == old @current_level
+
+  for name, stars in other.best { @record(name, stars) }
+}
+
 expect [3, 4].map(turns => Effort { turns }.stars(3)) == [3, 2]
 expect [3, 4].map(turns => Effort { turns, had_hint: true }.stars(3)) == [2, 1]

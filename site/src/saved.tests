@@ -185,3 +185,33 @@ test "a tab that slept through others' changes neither erases them nor misses th
   turn(tab, "D")
   expect ["Sash", "Undertow"].map(film => side_and_turns_on(tab, film)) == ["C 1", "C 1"]
 }
+
+fn stars_after_reload(tab: BrowserTab) -> Text {
+  tab.reload()
+  tab.click("Films")
+  tab.texts(css("dialog > p"))[0]
+}
+
+test "stars that had no room are saved at the next step, even if another tab has saved since" {
+  set_time_limit(5m)
+  (first, second) = (open_game(), open_game())
+  first.set_storage_full(true)
+  first.press("b")
+  first.set_storage_full(false)
+  if each(true, false) {
+    choose_film(second, "Ribbons")
+    second.press("c")
+    first.press("z")
+    expect stars_after_reload(first) == "You have 6 of 54 stars."
+  } else {
+    first.press("z")
+    expect stars_after_reload(first) == "You have 3 of 54 stars."
+  }
+}
+
+test "a star outlasts the save of a tab that hadn't heard of it yet" {
+  tab = open_game()
+  tab.press("b")
+  tab.store(:local, "progress", `{"best":{"Rose":2},"current_level":"Sash"}`)
+  expect stars_after_reload(tab) == "You have 5 of 54 stars." and tab.is_visible("Film 6 of 18")
+}
