@@ -56,6 +56,14 @@ test "the key gives each color's number" {
     == ["1 black", "2 gold", "3 magenta", "4 green", "5 blue", "6+ pearl"]
 }
 
+test "the help explains tries, and what they cost" {
+  tab = open_game()
+  tab.click("How to play")
+  for words in ["Each film keeps your try", "every turn of a try", "how many steps to undo"] {
+    expect tab.has_text(css("dialog"), words)
+  }
+}
+
 test "the sound stays off after a reload" {
   tab = open_game()
   tab.click("Mute")

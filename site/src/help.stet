@@ -26,13 +26,21 @@ pub view Help(on.close) {
         </p>
         <h3>"Stars"</h3>
         <p>
-          "Par is the fewest turns that can match the picture. You get a star for the match, one for using no hint, and one for making par. Turns that you take back count too."
+          "Par is the fewest turns that can match the picture. You get a star for the match, one for using no hint, and one for making par. “Turns” counts every turn of a try, even those that you take back."
+        </p>
+        <h3>"Tries"</h3>
+        <p>
+          "Each film keeps your try, even if it pops, you reload or you open another film. The gallery marks those in progress. Only a match ends a try: dip again after one to start afresh."
         </p>
       </div>
       <div>
         <h3>"Keys"</h3>
         <p>"Press a side's letter to bring it down."</p>
         <shortcuts.Sheet commands={common_commands}/>
+        <h3>"Hints"</h3>
+        <p>
+          "A hint names your next turn. At a dead end, it says how many steps to undo, or to dip again. Either kind costs the star."
+        </p>
       </div>
     </div>
   </Popup>
