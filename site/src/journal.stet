@@ -19,14 +19,33 @@ pub fn Journal.new(take dipped: Game) -> Journal {
 
 // Takes a step and writes it down. Returns false if it would change nothing.
 pub fn Journal.add(edit self, step: Step) -> Bool {
-  claim result == (after_step(old @attempt, step) is not none)
+  spec before = old @attempt
+  claim result == match step {
+    :turn(side) => before.game.can_turn(side)
+    :undo => before.can_undo()
+    :dip_again => before.game.turns > 0 and before.game.outcome() != :matched
+    :hint => before.game.outcome() == :playing and not before.effort.had_hint
+  }
+
+  claim result == (after_step(before, step) is not none)
   claim if result {
-    after_step(old @attempt, step) == @attempt and @steps == old @steps + [step]
+    after_step(before, step) == @attempt and @steps == old @steps + [step]
   } else {
     self == old self
   }
 
   claim @dipped == old @dipped
+
+  // No step takes back a turn or a hint that was spent.
+  claim @attempt.effort.turns >= before.effort.turns
+  claim if before.effort.had_hint { @attempt.effort.had_hint }
+
+  // A hint is noted whenever there's one to give, and changes neither the film nor the Undo steps.
+  claim if step == :hint {
+    @attempt.game == before.game
+      and @attempt.after_undo().game == before.after_undo().game
+      and (@attempt.effort.had_hint or @attempt.game.outcome() != :playing)
+  }
 
   if not take_step(edit @attempt, step) { return false }
   @steps.push(step)
@@ -44,8 +63,13 @@ pub fn resume(dipped: Game, steps: [Step]) -> Journal {
   }
 
   var journal = Journal(dipped)
-  for step in steps {
-    if not journal.add(step) { return Journal(dipped) }
+  for at, step in steps {
+    invariant journal.dipped == dipped and journal.steps == steps[..at]
+
+    if not journal.add(step) {
+      proof one_refusal_spoils_all(dipped, steps, at + 1)
+      return Journal(dipped)
+    }
   }
 
   if journal.attempt.game.outcome() == :matched { Journal(dipped) } else { journal }
@@ -77,4 +101,13 @@ fn after_step(take attempt: Attempt, step: Step) -> Attempt? {
 spec fn replayed(dipped: Game, steps: [Step]) -> Attempt? {
   last = steps.last() else return Attempt(dipped)
   after_step(try replayed(dipped, steps[..steps.size - 1]), last)
+}
+
+proof fn one_refusal_spoils_all(dipped: Game, steps: [Step], count: Int) {
+  require 0 <= count <= steps.size, replayed(dipped, steps[..count]) is none
+  claim replayed(dipped, steps) is none
+
+  if count < steps.size {
+    one_refusal_spoils_all(dipped, steps[..steps.size - 1], count)
+  }
 }

@@ -49,7 +49,10 @@ pub fn Progress.record(edit self, level: Str, stars: StarCount) {
 
 // Takes in the stars of another record, and keeps the better result on each level.
 pub fn Progress.pool(edit self, other: Progress) {
-  claim every name: Text { @stars(name) == max((old self).stars(name), other.stars(name)) }
+  claim every name: Text {
+    @stars(name) == max((old self).stars(name), other.stars(name))
+  }
+
   claim @current_level == old @current_level
 
   for name, stars in other.best { @record(name, stars) }
