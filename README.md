@@ -19,10 +19,10 @@ A match earns a star, with one more for using no hint and one for making par. "T
 - Each film keeps its own try: the patches, the lowest side, the Undo steps, the turns spent and whether a hint was used. Reloading, or opening that film again, carries on from there. A popped film stays popped until you undo or dip again.
 - Only a match ends a try. While a film matches, dipping again, reloading or opening it again starts a fresh one. Undoing a match carries on the same try, which is kept as any other.
 - The gallery marks each film whose unfinished try has spent a turn or a hint as "In progress", for screen readers too.
-- The browser also remembers your stars and which film you're on. Playing in one tab never loses another film's try, or any star.
+- The browser also remembers your stars and the film that was last opened, in any tab. Playing in one tab never loses another film's try, or any star.
 - **If two tabs play the same film, only the last change is kept,** with the rest of that tab's try. The other tab goes on showing its own until it opens the film again.
 - A saved try that can't be read, or that couldn't have come from playing that film, gives way to a fresh dip. It costs no star and no other film's try.
-- If storage is full, play goes on, with a notice that changes couldn't be saved.
+- If storage is full, play goes on, with a notice that changes couldn't be saved. The tab holds its tries and stars, and saves them at the first step after there's room. A reload before then loses what wasn't saved.
 
 ### Hints
 
@@ -75,14 +75,28 @@ These hold for every film, in calls that return. Nothing proves that a call ends
 **The solver** (solver.stet)
 
 - Each turn of its route is allowed, the route ends in a match, and no shorter one does. If it finds none, there's none within its limit.
-- Taking a route's first turn never pops the film, and the next route is one turn shorter. Putting a route into a hint's words is only tested.
+- Taking a route's first turn never pops the film, and the next route is one turn shorter.
+
+**Hints** (advice.stet)
+
+- If there's a match within 6 turns, a hint names the first turn of the solver's route, and its length.
+- When a hint says to undo some steps, they're 1 to 6, doing so brings back a film whose hint names a turn, and fewer wouldn't. It says only to dip again just when no 6 Undos would do.
+- Taking a hint changes neither the film nor the Undo steps. Putting a hint into words is only tested.
 
 **Undo, Dip again and stars** (attempt.stet, progress.stet)
 
 - Dip again brings back the film as it was dipped, with side A lowest and no turns taken. Undo, straight after a turn or a dip, brings back exactly the game before it. Several Undos in a row are only tested.
-- Each turn that's taken counts once against par, and each hint that's given is noted. Neither Undo nor Dip again takes those back. That holds within one try. When a fresh try starts is only tested.
+- Each turn that's taken counts once against par, and each hint that's given is noted. Neither Undo nor Dip again takes those back. That holds within one try.
 - A try is worth three stars if it made par with no hint, two if it did one of those, and otherwise one.
-- Recording a result keeps the better one, and changes no other film's stars. That the page records one at a match, and only then, is only tested.
+- Recording a result keeps the better one, and changes no other film's stars. Pooling two records keeps each film's better result. That the page records one at a match, and only then, and that it stays in storage, is only tested.
+
+**Kept tries** (journal.stet)
+
+A try is saved as the list of its steps, under the key "try/" and the film's name, and is brought back by playing them again.
+
+- Playing an unfinished try's steps again gives exactly that try: its film, its Undo steps, its turns and its hint.
+- Steps that end in a match, or that include one that play would have refused, give a fresh try. Any others are played in full.
+- That the page saves every step, reads back the right film's, and starts afresh at a dip after a match is only tested.
 
 ## What's checked at run time
 
@@ -92,14 +106,15 @@ A level's target has to have as many patches as its film, which is checked each 
 
 Many tests compare the game with model.tests, a plain version that shares only the levels with it.
 
-- **Levels and hints.** On each of the 18 films, the solver's route is as long as its par, and following the hints on the page wins in that par.
-- **Undo and Dip again.** Generated runs of turns, hints, Undos and dips agree with the model. On four films, so do the page's counts, warnings, buttons, endings, stars and words for screen readers, after each key of a long, partly random session.
-- **Colors and threads.** On every film, after one turn, each patch's color and each border between patches is read back from both canvases. Liquid falls straight down the screen, and stops where the threads are laid out. Each picture in the gallery has its film's goals.
+- **Levels and hints.** On each of the 18 films, the solver's route is as long as its par, and following the hints on the page wins in that par. On five small films, a hint's count of Undos agrees with the model's.
+- **Undo and Dip again.** Generated runs of turns, hints, Undos and dips agree with the model. On four films, so do the page's counts, warnings, buttons, endings, stars and words for screen readers, after each key of a long, partly random session, which has reloads and visits to another film.
+- **Saving.** Generated tries that are saved and resumed after each step agree with the model. On the page, tries and stars outlast reloads, other tabs, damage to another try, and storage that was full for a while. The last version's saves load. The gallery marks the films in progress, and no others.
+- **Colors and threads.** On every film, after one turn, each patch's color and each border between patches is read back from both canvases. Liquid falls straight down the screen, and stops where the threads are laid out. Each picture in the gallery has its film's goals, as colors and as numbers. The numbers' size and contrast are read from the markup, and the gallery fits seven widths from 320 to 1280 px.
 - **Numbers.** Figures are read from the pixels, by lightness alone, and ink counts only at a contrast of 3 to 1. That covers patches of 1 to 10 units, targets, chips, a pop's zeros and a preview's "before→after". It's done on a few positions, with both shapes of wand, in a desktop's window. The beads' letters are read in the same way.
 - **Controls.** Drags, taps and a preview's arrows work on both shapes of wand. The buttons, keys, interrupted touches and saving work. With a mouse or a finger, neither a double press on a dialog nor a hold that a dialog interrupts takes a turn.
 - **Layout.** In 30 windows from 320 by 256 to 1280 by 800, the whole wand fits and leaves room for a finger to scroll. A phone that's held sideways shows the wand, the target and the turns together.
 
-The animations were checked by eye. Nobody has listened to the sounds.
+The hint's speed was measured by hand, in Chromium: the slowest position that a search of all the films found, on Rose, took half a second. A slow phone may take longer. The animations were checked by eye. Nobody has listened to the sounds.
 
 ## The code
 
@@ -107,7 +122,7 @@ It's all in site/src.
 
 | Part | Files |
 |-|-|
-| Rules | shape, film, game, solver, advice, progress, attempt, levels, sketch |
+| Rules | shape, film, game, solver, advice, progress, attempt, journal, levels, sketch |
 | Geometry, color and motion | point, layout, grip, pose, spectrum, shimmer, words |
 | Painting | brush, wand, marks, preview, effects, scene |
 | State | play, saved, sounds |

@@ -66,6 +66,10 @@ test "a hint searches the largest wand" with test_tabs {
   turn(tab, "D")
   tab.click("Hint")
   expect tab.has_text(css(".advice"), "There's no match within 6 turns")
+
+  // This is the slowest hint that a search of all the films found.
+  turn(tab, "FABCEFCFCFC")
+  expect hint_on(tab) == "{dead_end} Dip again."
 }
 
 test "a hint at a dead end counts the Undos that lead out of it" with test_tabs {
