@@ -38,11 +38,48 @@ Every color carries its number. In the gallery's pictures, that's in type of at 
 
 The game isn't meant to be playable by ear. A screen reader gets each patch's number and the warnings of a pop, but those words leave out the threads.
 
-### What must always hold
+## The workshop
+
+"Make a film" opens the workshop, which works by mouse, finger or keyboard from 320 px wide.
+
+### Drawing
+
+- Choose any of the five wands. Then divide its patches into pools, and set each patch's picture (2 to 4) and dip (1 to 9). A thread runs wherever two pools meet.
+- The first draft is 3 by 3, one pool, all 3s, and a new wand starts in the same way. "Edit a copy" makes the open film, as dipped, the draft.
+- The draft outlasts reloads. Of two tabs' drafts, the last changed is kept.
+- Undo takes back changes to the draft, including a new wand, a copy or a found dip.
+
+Within a second of each change, the verdict is the first of these that applies:
+
+1. "The marked pool is dipped with 27 units, but its picture needs 26."
+2. "The dip already matches."
+3. "There's no match within 6 turns."
+4. "Par 3.", which gives the fewest turns.
+
+"Find a dip" replaces the dip alone with one that has exactly the par that you pick, from 1 to 6, within 5 seconds. Otherwise it changes nothing, and says "No dip found for par 4." **It may miss a dip that exists.** It finds one for each of the 18 films' own threads, picture and par. A late result never overwrites a later change.
+
+### Your films
+
+- Saving needs a par, and a name of 1 to 24 characters after trimming. Any text will do, even another film's name. The film opens, and joins "Your films" in the gallery, oldest first. It never changes afterward.
+- Your films play like the 18, with hints, stars, kept tries and "In progress". Their stars are totaled apart from the 54. "Next film" stays within each list, and the last offers the gallery.
+- Two films are the same if their wand, threads, dip and picture are, whatever their names. Saving or receiving one that's already here, even one of the 18, adds nothing. It opens that film, with its name, try and stars, and says "You already have this film."
+- With 100 of your films, the page and the gallery each still open within a second.
+- Tabs never lose each other's films. A damaged film or draft costs no other film, try or star. If storage is full, making, playing and copying links go on, with the same notice.
+
+### Links
+
+- "Copy link" gives a link to the open film, or shows it if the browser refuses to copy. It holds the film and its name, but no route, try or stars, and needs no server beyond the page's.
+- Opening a link saves and opens its film. After that, a reload opens the film that was last opened.
+- If a link can't be read, or its film or name couldn't have been saved in the workshop, the page says "This link doesn't hold a film that can be played." and changes nothing.
+
+## What must always hold
 
 - Reloading, or visiting another film, never changes an unfinished try or the stars that it will earn.
 - No star that you've earned is ever lost.
 - When a hint says to undo some steps, doing so brings you to a film whose hint names a turn, and fewer wouldn't.
+- Every film that you can play, wherever it came from, can be matched in its par, and in no fewer turns.
+- A link gives your friend exactly your film.
+- Making or receiving a film never changes another film, its try or its stars.
 
 ## The rules
 
