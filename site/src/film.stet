@@ -38,6 +38,11 @@ pub fn Film.below(self, from: Int, lowest: Side) -> Int? {
   @patches.find_where(other => other.spot == downhill and other.pool == patch.pool)
 }
 
+// The patch below each patch, when a side is lowest.
+pub fn Film.slope(self, lowest: Side) -> List<Int?> {
+  List.filled_by(@patches.size, from => @below(from, lowest))
+}
+
 // The film after one turn's draining. All the patches pass their liquid at the same moment.
 pub fn Film.drained(self, lowest: Side) -> Film {
   // The wand and its threads stay as they were.

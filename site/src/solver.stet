@@ -1,11 +1,13 @@
-// Finds the shortest way to win, for hints and to check each level's par.
-import ./film { Film, Thickness }
+// Finds the shortest way to win, for hints and to work out each film's par.
+import ./film { Film, Thickness, outflow }
 import ./game { Game }
 import ./shape { Side }
 
 part proofs/solver
 
-data Route { game: Game, sides: List<Side> }
+// A search tries some 20,000 positions, so what no turn changes is worked out once. For each of the
+// wand's sides, `slopes` has the patch that each patch drains into.
+data Course { slopes: List<List<Int?>>, target: List<Thickness> }
 
 // The sides to bring down, in order. It's none if the game can't be won in `max_turns` more turns.
 pub fn shortest_win(start: Game, max_turns: Int) -> List<Side>? {
@@ -17,47 +19,43 @@ pub fn shortest_win(start: Game, max_turns: Int) -> List<Side>? {
     if sides.size <= too_few { not wins(start, sides) }
   }
 
-  var seen = Set<(Side, List<Thickness>)>()
-  var routes = Deque<Route>()
-  routes.push_back(Route { game: start, sides: [] })
-
-  // Every route that has been queued, of which the first `done` have been dealt with.
-  spec var found = routes.items()
-  spec var done = 0
-
-  while routes.pop_front() is some(route) {
-    invariant 0 <= done <= found.size and routes.items() == found[done..]
-    invariant is_orderly_search(start, found, seen, max_turns)
-    invariant every i in 0..done { is_explored(found, found[i], max_turns) }
-    invariant done == found.size or are_within(found, found[done].sides.size + 1)
-
-    if route.game.outcome() == :matched {
-      proof no_win_was_missed(start, found, max_turns, route.sides.size - 1)
-      return route.sides
-    }
-
-    spec done += 1
-    if route.sides.size >= max_turns { continue }
-    for at, side in Side.all {
-      invariant done <= found.size and routes.items() == found[done..] and found[done - 1] == route
-      invariant is_orderly_search(start, found, seen, max_turns)
-      invariant every i in 0..done - 1 { is_explored(found, found[i], max_turns) }
-      invariant are_within(found, route.sides.size + 1)
-      invariant every tried: Side {
-        if Int(tried) < at { is_followed(found, route, tried) }
-      }
-
-      game = route.game.after(side) else continue
-      proof key_tells_films_apart(found, game)
-      if seen.add((side, game.film.thicknesses())) {
-        routes.push_back(Route { game, sides: route.sides + [side] })
-        spec found = found + [routes[routes.size - 1]]
-      }
-    }
+  film = start.film
+  slopes = List.filled_by(film.shape.side_count, side => film.slope(Side.all[side]))
+  course = Course { slopes, target: start.target }
+  for turns in 0..=max(max_turns, 0) {
+    if course.win_within(film.thicknesses(), start.lowest, turns) is some(route) { return route }
   }
 
-  proof no_win_was_missed(start, found, max_turns, max_turns)
   none
+}
+
+fn Course.win_within(self, units: [Thickness], lowest: Side, turns: Int) -> List<Side>? {
+  // A patch loses at most 2 units in a turn, so one that's too thick rules out every route.
+  for patch, thickness in units {
+    if thickness == 0 or thickness - 2 * turns > @target[patch] { return none }
+  }
+
+  if units == @target { return [] }
+  if turns == 0 { return none }
+  for index, slope in @slopes {
+    side = Side.all[index]
+    if side == lowest { continue }
+    if @win_within(drained(units, slope), side, turns - 1) is some(rest) { return [side] + rest }
+  }
+
+  none
+}
+
+fn drained(units: [Thickness], slope: [Int?]) -> List<Thickness> {
+  var after: List<Thickness> = units
+  for from, below in slope {
+    to = below else continue
+    amount = outflow(units[from])
+    after[from] -= amount
+    after[to] += amount
+  }
+
+  after
 }
 
 // A player who takes the first turn of a route and asks again is one turn nearer. So hints never

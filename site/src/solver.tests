@@ -32,3 +32,8 @@ test "the search stops at its limit" {
   expect shortest_win(game, 1) is none
   expect shortest_win(game, 2) == [:c, :a]
 }
+
+test "a patch that has to lose two units in every turn isn't given up on" {
+  game = Game(read_film(:round, ".a. a.a", ".9. 1.1"), read_thicknesses(".3. 5.3"))
+  expect shortest_win(game, 3) == [:f, :b, :f]
+}
