@@ -1,6 +1,7 @@
 // A slow, plain model of the game, written from the rules in README.md. It shares nothing with the
 // code but the levels' sketches: it moves each patch around the screen, and lets liquid fall.
 import math { tau }
+import ./design { Design }
 import ./levels { Level }
 
 // A patch, and where it is on the screen, in the units that `place_on` takes.
@@ -33,6 +34,59 @@ pub fn Board.new(level: Level) -> Board {
   }
 
   Board { sides, pitch, cells }
+}
+
+// A design's board, by way of the sketches that it would have as a level.
+pub fn board_of(design: Design) -> Board {
+  Board(Level {
+    name: "",
+    tip: "",
+    shape: design.frame.shape,
+    pools: sketch_of(design, patch => u8(design.pools[patch] + 'a')),
+    start: sketch_of(design, patch => u8(design.dip[patch] + '0')),
+    goals: sketch_of(design, patch => u8(design.picture[patch] + '0')),
+    par: 0,
+  })
+}
+
+fn sketch_of(design: Design, mark: fn(Int) -> u8) -> Text {
+  var sketch = "", patch = 0
+  for byte in design.frame.outline.bytes {
+    sketch.push(if byte == 'x' { mark(patch) } else { byte })
+    patch += Int(byte == 'x')
+  }
+
+  sketch
+}
+
+pub fn Board.are_neighbors(self, first: Int, second: Int) -> Bool {
+  (a, b) = (@cells[first], @cells[second])
+  (a.x - b.x).hypot(a.y - b.y).is_near(@pitch, 0.001)
+}
+
+// Each pair of neighbors that has a thread between them.
+pub fn Board.threads(self) -> List<(Int, Int)> {
+  var threads = List<(Int, Int)>()
+  for first, cell in @cells {
+    for second, other in @cells[..first] {
+      if @are_neighbors(first, second) and cell.pool != other.pool { threads.push((first, second)) }
+    }
+  }
+
+  threads
+}
+
+// The patches that can be reached from one without crossing a thread.
+pub fn Board.pool_around(self, patch: Int) -> List<Int> {
+  var reached: List<Int> = [patch]
+  for _ in @cells {
+    for other, cell in @cells {
+      is_joined = cell.pool == @cells[patch].pool and reached.any(it => @are_neighbors(it, other))
+      if is_joined and not reached.has(other) { reached.push(other) }
+    }
+  }
+
+  reached.sorted()
 }
 
 pub fn Board.has_popped(self) -> Bool { @cells.any(cell => cell.units == 0) }

@@ -5,16 +5,22 @@ import ./shape { Shape, Spot }
 
 // `pools` has a letter for each patch, and `thicknesses` has a digit.
 pub fn read_film(shape: Shape, pools: Str, thicknesses: Str) -> Film {
-  units = read_thicknesses(thicknesses)
-  var patches = List<Patch>()
-  for row, line in pools.words().list() {
-    for column, pool in line.bytes {
-      if pool == '.' { continue }
-      patches.push(Patch { spot: Spot { column, row }, pool, thickness: units[patches.size] })
+  (spots, units) = (read_spots(pools), read_thicknesses(thicknesses))
+  letters = pools.bytes.filter(byte => byte is not '.' | ' ')
+  patches =
+    List.filled_by(spots.size, i => Patch { spot: spots[i], pool: letters[i], thickness: units[i] })
+  Film { shape, patches }
+}
+
+pub fn read_spots(sketch: Str) -> List<Spot> {
+  var spots = List<Spot>()
+  for row, line in sketch.words().list() {
+    for column, mark in line.bytes {
+      if mark != '.' { spots.push(Spot { column, row }) }
     }
   }
 
-  Film { shape, patches }
+  spots
 }
 
 pub fn read_thicknesses(sketch: Str) -> List<Thickness> {

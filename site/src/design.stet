@@ -1,0 +1,91 @@
+// All that a maker chooses for a film, apart from its name.
+import json { Json }
+import ./film { Film, Patch, Thickness }
+import ./frame { Frame }
+import ./game { Game }
+
+// Pools are shown as letters, from "a". There are enough for each patch to have its own.
+pub type Pool = Int where 0 <= it < 25
+pub type Dipped = Int where 1 <= it <= 9
+pub type Goal = Int where 2 <= it <= 4
+
+// Each list has an item for each of the frame's patches.
+pub data Design { frame: Frame, pools: List<Pool>, dip: List<Dipped>, picture: List<Goal> }
+  where pools.size == frame.patch_count and dip.size == pools.size and picture.size == pools.size
+
+pub Design is Json
+
+// One pool, and all 3s.
+pub fn Design.new(frame: Frame) -> Design {
+  count = frame.patch_count
+  Design {
+    frame,
+    pools: List.filled(count, Pool(0)),
+    dip: List.filled(count, Dipped(3)),
+    picture: List.filled(count, Goal(3)),
+  }
+}
+
+pub fn Design.film(self) -> Film {
+  spots = @frame.spots()
+  patches = List.filled_by(@pools.size, i => Patch {
+    spot: spots[i],
+    pool: u8(@pools[i]),
+    thickness: @dip[i],
+  })
+
+  Film { shape: @frame.shape, patches }
+}
+
+pub fn Design.game(self) -> Game { Game(@film(), @picture.map(goal => Thickness(goal))) }
+
+// The pools that the threads mark off, numbered in the order of their first patches. A maker may
+// have used any letters, and may have given one to patches that don't touch.
+pub fn Design.pools_by_threads(self) -> List<Pool> {
+  film = @film()
+
+  // For each patch, the first that it's known to be joined to.
+  var firsts = List.filled_by(@pools.size, patch => patch)
+  for side in film.shape.sides() {
+    for from, below in film.slope(side) {
+      to = below else continue
+      (early, late) = (min(firsts[from], firsts[to]), max(firsts[from], firsts[to]))
+      firsts = firsts.map(first => if first == late { early } else { first })
+    }
+  }
+
+  firsts.map(first => Pool(Set.of(firsts[..first]).size))
+}
+
+// Two designs are the same film just when their ids are equal. Stars and tries are saved under it.
+pub fn Design.id(self) -> Text { Design { ..self, pools: @pools_by_threads() }.code() }
+
+// A design as a line of text, such as "square3-aaaaaabbb-333333333-444222333".
+pub fn Design.code(self) -> Text {
+  "{@frame.name}-{spelled(@pools, 'a')}-{spelled(@dip, '0')}-{spelled(@picture, '0')}"
+}
+
+pub fn read_design(code: Str) -> Design? {
+  [name, pool_letters, dip_digits, picture_digits] = code.split('-').list() else return none
+  frame = try Frame.from_name(name)
+  if [pool_letters, dip_digits, picture_digits].any(part => part.size != frame.patch_count) {
+    return none
+  }
+
+  var design = Design(frame)
+  for patch in 0..frame.patch_count {
+    design.pools[patch] = try Pool.of(Int(pool_letters[patch]) - 'a')
+    design.dip[patch] = try Dipped.of(Int(dip_digits[patch]) - '0')
+    design.picture[patch] = try Goal.of(Int(picture_digits[patch]) - '0')
+  }
+
+  design
+}
+
+// A character for each number, counting on from `zero`.
+fn spelled(numbers: [Int], zero: u8) -> Text {
+  var text = ""
+  for number in numbers { text.push(u8(Int(zero) + number)) }
+
+  text
+}
