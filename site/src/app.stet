@@ -17,17 +17,17 @@ var open_popup = OpenPopup.nothing
 var listener = shortcuts.Listener()
 
 fn move_on() {
-  if play.is_last_level { @open_popup = :gallery } else { play.choose_level(play.level_index + 1) }
+  if play.next_puzzle is some(next) { play.choose(next) } else { @open_popup = :gallery }
 }
 
 fn press(event: KeyEvent) {
-  chosen = @listener.press(event, commands_for(play.level.shape)) else return
+  chosen = @listener.press(event, commands_for(play.shape)) else return
 
   // A key that's held a little too long would spin the film until it popped.
   if event.repeat { return }
   match chosen {
     :bring_down(side) => play.turn(side)
-    :rotate(notches) => play.turn(play.level.shape.side_after(play.game.lowest, notches))
+    :rotate(notches) => play.turn(play.shape.side_after(play.game.lowest, notches))
     :undo => play.take_back()
     :dip_again => play.dip_again()
     :hint => play.ask_for_hint()

@@ -19,11 +19,11 @@ view Popped() {
 }
 
 view Matched(on.next) {
-  live wasted = play.effort.turns - play.level.par
+  live wasted = play.effort.turns - play.puzzle.par
 
   <Ending
     title="Matched!"
-    button={if play.is_last_level { "See all films" } else { "Next film" }}
+    button={if play.next_puzzle is none { "See all films" } else { "Next film" }}
     on.go={on.next()}
   >
     <Stars count={play.stars}/>

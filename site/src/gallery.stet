@@ -1,31 +1,33 @@
 // The dialog in which to choose a film. None is locked.
 import ./layout { Layout }
-import ./levels { Level, levels }
 import ./play
 import ./popup { Popup }
 import ./progress { most_stars }
+import ./puzzle { Puzzle, originals }
 import ./saved
 import ./spectrum { band_of }
 import ./stars { Stars }
 
 pub view Gallery(on.close) {
   <Popup title="Choose a film" on.close={on.close()}>
-    <p>"You have {levels.sum(level => saved.stars(level))} of {levels.size * most_stars} stars."</p>
+    <p>
+      "You have {originals.sum(puzzle => saved.stars(puzzle))} of {originals.size * most_stars} stars."
+    </p>
     <div class="films">
-      for index, level in levels key index {
-        stars = saved.stars(level)
-        is_begun = saved.kept_try(level).attempt.effort.is_spent()
+      for index, puzzle in originals key index {
+        stars = saved.stars(puzzle)
+        is_begun = saved.kept_try(puzzle).attempt.effort.is_spent()
         mark = if is_begun { ", in progress" } else { "" }
         <button
-          aria-label="{level.name}, {stars.with_noun("star", "stars")}{mark}"
-          aria-current={index == play.level_index}
+          aria-label="{puzzle.name}, {stars.with_noun("star", "stars")}{mark}"
+          aria-current={puzzle.id == play.puzzle.id}
           on.click={
-            play.choose_level(index)
+            play.choose(puzzle)
             on.close()
           }
         >
-          <Thumbnail level={level}/>
-          "{index + 1}. {level.name}"
+          <Thumbnail puzzle={puzzle}/>
+          "{index + 1}. {puzzle.name}"
           <Stars count={stars}/>
           if is_begun { <span class="badge warning">"In progress"</span> }
         </button>
@@ -37,8 +39,8 @@ pub view Gallery(on.close) {
 // A picture is drawn in pixels, and this many across. That gives the smallest patches 12 px type.
 const picture_size = 96.0
 
-view Thumbnail(level: Level) {
-  live game = level.dip()
+view Thumbnail(puzzle: Puzzle) {
+  live game = puzzle.dip()
   live layout = Layout(@game.film)
 
   unit = picture_size / 2.0

@@ -1,4 +1,5 @@
 import test_tabs { BrowserTab, TestColor, css, role, wait }
+import ./levels { levels }
 import ./model { Board }
 import ./reading { contrast }
 import ./screen { choose_film, open_game, turn, turns_taken }

@@ -1,14 +1,14 @@
 // What's written beside the wand.
 import ./advice { reminder_for }
-import ./levels { levels }
 import ./play
+import ./puzzle { originals }
 import ./spectrum { Band }
 
 pub view LevelHeading() {
   <div class="heading">
-    <p class="level-number">"Film {play.level_index + 1} of {levels.size}"</p>
-    <h2>{play.level.name}</h2>
-    <p class="tip">{play.level.tip}</p>
+    <p class="level-number">"Film {play.position + 1} of {originals.size}"</p>
+    <h2>{play.puzzle.name}</h2>
+    <p class="tip">{play.puzzle.tip}</p>
   </div>
 }
 
@@ -17,7 +17,7 @@ pub view Counts() {
     <dl>
       <div><dt>"Matching"</dt><dd>"{play.game.matched_count()}/{play.game.target.size}"</dd></div>
       <div><dt>"Turns"</dt><dd>{play.effort.turns}</dd></div>
-      <div><dt>"Par"</dt><dd>{play.level.par}</dd></div>
+      <div><dt>"Par"</dt><dd>{play.puzzle.par}</dd></div>
     </dl>
     if play.effort.had_hint { <p class="badge warning">"Hint used"</p> }
   </div>
@@ -36,6 +36,6 @@ pub view ColorKey() {
 
 pub view Advice() {
   <p class="advice" class.hint={play.hint is not none} role="status">
-    {play.hint else reminder_for(play.game, play.level.par)}
+    {play.hint else reminder_for(play.game, play.puzzle.par)}
   </p>
 }

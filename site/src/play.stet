@@ -1,18 +1,18 @@
-// The level that's being played, and all that a player can do to it.
+// The film that's being played, and all that a player can do to it.
 import ./advice { hint_for }
 import ./game { Outcome }
 import ./grip { Grip }
 import ./journal { Journal, Step }
-import ./levels { levels }
 import ./point { Point }
 import ./pose { Pose }
+import ./puzzle { Puzzle, originals }
 import ./saved
 import ./shape { Side }
 import ./sounds
 import ./wand { Wand }
 
-pub var level_index = saved.current_level()
-var journal = saved.kept_try(levels[@level_index])
+pub var puzzle = saved.last_opened()
+var journal = saved.kept_try(@puzzle)
 pub var hint: Text? = none
 pub var pose = Pose.at_rest(@journal.attempt.game)
 
@@ -26,15 +26,16 @@ var grip: Grip? = none
 live attempt = @journal.attempt
 pub live game = @attempt.game
 pub live effort = @attempt.effort
-pub live level = levels[@level_index]
-pub live is_last_level = @level_index == levels.size - 1
-pub live stars = @effort.stars(@level.par)
-pub live wand = Wand(@level.dip().film)
+pub live shape = @puzzle.design.frame.shape
+pub live position = originals.find_where(it => it.id == @puzzle.id) else panic("it's listed")
+pub live next_puzzle: Puzzle? = originals.get(@position + 1)
+pub live stars = @effort.stars(@puzzle.par)
+pub live wand = Wand(@puzzle.dip().film)
 
 // The outcome, once the picture has caught up with it.
 pub live ending = if @pose.seconds_since_end is none { Outcome.playing } else { @game.outcome() }
 pub live can_undo = @attempt.can_undo()
-live chosen = if @grip is some(grip) { grip.chosen_side(@level.shape) } else { @aimed }
+live chosen = if @grip is some(grip) { grip.chosen_side(@shape) } else { @aimed }
 pub live previewed: Side? = if @chosen is some(side) and @game.can_turn(side) { side } else { none }
 
 pub fn aim(side: Side?) { @aimed = side }
@@ -56,7 +57,7 @@ pub fn release(pointer: Int) {
 // Returns false if the step changes nothing.
 fn take_step(step: Step) -> ignorable Bool {
   if not @journal.add(step) { return false }
-  saved.keep_try(@level, @journal)
+  saved.keep_try(@puzzle, @journal)
   @is_untouched = false
   true
 }
@@ -65,7 +66,7 @@ pub fn turn(side: Side) {
   if not take_step(:turn(side)) { return }
   forget_plans()
   sounds.drip()
-  if @game.outcome() == :matched { saved.record_match(@level, @stars) }
+  if @game.outcome() == :matched { saved.record_match(@puzzle, @stars) }
 }
 
 // Once the game has changed, whatever the player was about to do no longer applies.
@@ -87,21 +88,21 @@ pub fn take_back() {
 // After a match, this is a fresh try for stars. Otherwise it's a step that can be undone.
 pub fn dip_again() {
   if @game.outcome() == :matched {
-    open(@level_index, Journal(@level.dip()))
-    saved.keep_try(@level, @journal)
+    open(@puzzle, Journal(@puzzle.dip()))
+    saved.keep_try(@puzzle, @journal)
   } else if take_step(:dip_again) {
     forget_plans()
   }
 }
 
-pub fn choose_level(index: Int) {
-  kept = saved.kept_try(levels[index])
-  if index != @level_index or kept.steps != @journal.steps { open(index, kept) }
+pub fn choose(choice: Puzzle) {
+  kept = saved.kept_try(choice)
+  if choice != @puzzle or kept.steps != @journal.steps { open(choice, kept) }
 }
 
-fn open(index: Int, take opened: Journal) {
-  saved.set_current_level(levels[index])
-  @level_index = index
+fn open(take choice: Puzzle, take opened: Journal) {
+  saved.set_last_opened(choice)
+  @puzzle = choice
   @journal = opened
   @is_untouched = true
   @pose = Pose.at_rest(@game)

@@ -1,5 +1,6 @@
 import random
 import test_tabs { BrowserTab, css, role, wait }
+import ./levels { levels }
 import ./model { Board, Cell, Model }
 import ./screen { choose_film, open_game }
 

@@ -2,8 +2,8 @@
 import json
 import storage
 import ./journal { Journal, Step, resume }
-import ./levels { Level, levels }
 import ./progress { Progress, StarCount }
+import ./puzzle { Puzzle, originals }
 
 live progress = storage.slot("progress", Progress {}, on.outside_change: save_missing_stars())
 live muted = storage.slot("muted", false)
@@ -11,18 +11,18 @@ live muted = storage.slot("muted", false)
 // The stars that this tab has won since it was loaded.
 var won = Progress {}
 
-// The steps of each film's try, by the film's name. `TrySlots` keeps these and storage in step.
-var tries = Map.of(levels, level => (level.name, stored_steps(level)))
+// The steps of each film's try, by its `saved_as`. `TrySlots` keeps these and storage in step.
+var tries = Map.of(originals, puzzle => (puzzle.saved_as, stored_steps(puzzle)))
 
 pub live is_muted = @muted.value
 
 pub fn toggle_sound() { @muted.set(not @is_muted) }
 
-pub fn stars(level: Level) -> StarCount { @progress.value.stars(level.name) }
+pub fn stars(puzzle: Puzzle) -> StarCount { @progress.value.stars(puzzle.saved_as) }
 
-pub fn record_match(level: Level, count: StarCount) {
-  @won.record(level.name, count)
-  @progress.change(it => it.record(level.name, count))
+pub fn record_match(puzzle: Puzzle, count: StarCount) {
+  @won.record(puzzle.saved_as, count)
+  @progress.change(it => it.record(puzzle.saved_as, count))
   save_missing_stars()
 }
 
@@ -37,40 +37,41 @@ fn save_missing_stars() {
   @progress.set(pooled)
 }
 
-pub fn current_level() -> Int {
-  levels.find_where(level => level.name == @progress.value.current_level) else 0
+pub fn last_opened() -> Puzzle {
+  originals.first_where(puzzle => puzzle.saved_as == @progress.value.current_level)
+    else originals[0]
 }
 
-pub fn set_current_level(level: Level) {
-  @progress.change(it => it.current_level = level.name)
+pub fn set_last_opened(puzzle: Puzzle) {
+  @progress.change(it => it.current_level = puzzle.saved_as)
   save_missing_stars()
 }
 
-pub fn kept_try(level: Level) -> Journal { resume(level.dip(), @tries[level.name]) }
+pub fn kept_try(puzzle: Puzzle) -> Journal { resume(puzzle.dip(), @tries[puzzle.saved_as]) }
 
-pub fn keep_try(level: Level, journal: Journal) {
-  @tries[level.name] = journal.steps
+pub fn keep_try(puzzle: Puzzle, journal: Journal) {
+  @tries[puzzle.saved_as] = journal.steps
   save_missing_stars()
 }
 
 // Each try has a key of its own, so neither another tab's save nor damage to one can cost another.
-fn key_of(level: Level) -> Text { "try/{level.name}" }
+fn key_of(puzzle: Puzzle) -> Text { "try/{puzzle.saved_as}" }
 
 // The first film is opened before any view is drawn, so it can't wait for its slot.
-fn stored_steps(level: Level) -> List<Step> {
-  text = Storage.get(:local, key_of(level)) else return []
+fn stored_steps(puzzle: Puzzle) -> List<Step> {
+  text = Storage.get(:local, key_of(puzzle)) else return []
   json.try_decode<List<Step>>(text) else []
 }
 
 // This draws nothing. A view is the only way to have a slot for each item of a list.
 pub view TrySlots() {
-  for level in levels key level.name { <TrySlot level={level}/> }
+  for puzzle in originals key puzzle.saved_as { <TrySlot puzzle={puzzle}/> }
 }
 
-view TrySlot(level: Level) {
-  live slot = storage.slot(key_of(level), List<Step>(), on.outside_change: take_in())
+view TrySlot(puzzle: Puzzle) {
+  live slot = storage.slot(key_of(puzzle), List<Step>(), on.outside_change: take_in())
 
-  fn take_in() { @tries[level.name] = @slot.value }
+  fn take_in() { @tries[puzzle.saved_as] = @slot.value }
 
   // A tab that's frozen, or in the back/forward cache, doesn't hear of other tabs' saves.
   task catch_up {
@@ -83,8 +84,8 @@ view TrySlot(level: Level) {
   task save {
     restart on @tries
 
-    if @tries[level.name] != @slot.value {
-      @slot.set(@tries[level.name])
+    if @tries[puzzle.saved_as] != @slot.value {
+      @slot.set(@tries[puzzle.saved_as])
     } else if @slot.has_failed {
       // There may be room by now. Unlike `set`, this won't erase another tab's later change.
       @slot.change(_ => {})

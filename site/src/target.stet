@@ -13,7 +13,7 @@ pub view Target() {
     <figcaption>"Match this"</figcaption>
     <canvas
       id="target"
-      key={play.level_index}
+      key={play.puzzle.id}
       role="img"
       aria-label="The target. Its columns are {@columns}."
       on.mount={await follow_the_wand(element)}

@@ -11,14 +11,14 @@ table turns_of(shape: Shape) -> List<Int> {
 
 pub view TurnButtons() {
   <div class="turns" role="group" aria-label="Turn the wand">
-    for notches in turns_of(play.level.shape) { <TurnButton notches={notches}/> }
+    for notches in turns_of(play.shape) { <TurnButton notches={notches}/> }
   </div>
 }
 
 view TurnButton(notches: Int) {
-  live side = play.level.shape.side_after(play.game.lowest, notches)
+  live side = play.shape.side_after(play.game.lowest, notches)
   live would_burst = play.game.would_burst(@side)
-  live degrees = notches.abs() * 360 / play.level.shape.side_count
+  live degrees = notches.abs() * 360 / play.shape.side_count
 
   <button
     class.pops={@would_burst}
