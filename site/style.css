@@ -122,6 +122,12 @@ dialog {
   background: #1b1738;
 }
 
+/* The workshop's verdict sticks to an edge, where it would hide a control that gets the focus. */
+dialog:has(.verdict) {
+  width: min(52rem, 100vw - 1.5rem);
+  scroll-padding-block: 4.5rem;
+}
+
 dialog header {
   display: flex;
   align-items: center;

@@ -10,8 +10,9 @@ import ./play
 import ./saved { TrySlots }
 import ./stage { Stage }
 import ./target { Target }
+import ./workshop { Workshop }
 
-type OpenPopup = nothing | gallery | help
+type OpenPopup = nothing | gallery | help | workshop
 
 var open_popup = OpenPopup.nothing
 var listener = shortcuts.Listener()
@@ -52,6 +53,7 @@ view Page() {
     </main>
     if @open_popup == :gallery { <Gallery on.close={@open_popup = :nothing}/> }
     if @open_popup == :help { <Help on.close={@open_popup = :nothing}/> }
+    if @open_popup == :workshop { <Workshop on.close={@open_popup = :nothing}/> }
   </div>
 }
 
@@ -60,6 +62,9 @@ view TopBar() {
     <h1>"Colors " <em>"Before the"</em> " Pop"</h1>
     <button class="ghost" aria-label="Films" on.click={@open_popup = :gallery}>
       <Icon name={icons.layout_grid}/><span class="wide-only">"Films"</span>
+    </button>
+    <button class="ghost" aria-label="Make a film" on.click={@open_popup = :workshop}>
+      <Icon name={icons.paintbrush}/><span class="wide-only">"Make a film"</span>
     </button>
     <button class="ghost" aria-label="How to play" on.click={@open_popup = :help}>
       <Icon name={icons.circle_question_mark}/><span class="wide-only">"How to play"</span>

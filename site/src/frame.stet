@@ -18,4 +18,16 @@ const large_round = "..x.. .x.x. x.x.x .x.x. x.x.x .x.x. x.x.x .x.x. ..x.."
 
 pub fn Frame.spots(self) -> List<Spot> { read_spots(@outline) }
 
+// The patch that an arrow key leads to. It's the nearest one that way, or else the same one.
+pub fn Frame.patch_toward(self, from: Int, across: Int, down: Int) -> Int {
+  spots = @spots()
+  here = spots[from]
+  ahead = List.filled_by(spots.size, patch => patch).filter(patch => {
+    spots[patch].column == here.column + across
+      and (down == 0 or (spots[patch].row - here.row) * down > 0)
+  })
+
+  ahead.min_by(patch => (spots[patch].row - here.row).abs()) else from
+}
+
 expect Frame.all.all(frame => frame.spots().size == frame.patch_count)

@@ -1,0 +1,28 @@
+// The dialog in which to make a film.
+import ./draft
+import ./easel { Easel }
+import ./frame { Frame }
+import ./paint { Layer }
+import ./popup { Popup }
+
+pub view Workshop(on.close) {
+  <Popup title="Workshop" on.close={on.close()}>
+    <div class="opening">
+      <label>
+        "Wand"
+        <select value={draft.design.frame} on.change={draft.choose_frame(value)}>
+          for frame in Frame.all { <option value={frame.name}>{frame.label}</option> }
+        </select>
+      </label>
+      <p>
+        "Pick a letter or a number, and press patches to paint it on. Or go to a patch with the arrow keys, and type."
+      </p>
+    </div>
+    <div class="easels">
+      for layer in Layer.all { <Easel layer={layer}/> }
+    </div>
+    <div class="verdict" class.playable={draft.verdict is :par(_)}>
+      <p role="status">{draft.verdict.words()}</p>
+    </div>
+  </Popup>
+}
