@@ -51,6 +51,7 @@ main {
     "stage target" minmax(11rem, 1fr)
     "stage counts" auto
     "stage key" auto
+    "stage copies" auto
     "stage advice" auto
     "turns tools" minmax(4rem, auto)
     / minmax(0, 1fr) minmax(18rem, 31%);
@@ -109,6 +110,17 @@ canvas {
   text-transform: uppercase;
 }
 
+.copies {
+  display: flex;
+  grid-area: copies;
+  gap: 0.4rem;
+}
+
+.copies button {
+  flex: 1;
+  border-color: var(--edge);
+}
+
 .stars {
   color: #f8c445;
   font-size: 1.2em;
@@ -156,6 +168,7 @@ dialog h2 {
       "advice advice" auto
       "counts counts" auto
       "key key" auto
+      "copies copies" auto
       / minmax(0, 1fr) 9rem;
     align-content: start;
     gap: 0.6rem;
@@ -170,6 +183,7 @@ dialog h2 {
       "stage turns turns" minmax(3.75rem, auto)
       "advice tools tools" auto
       "counts key key" auto
+      "copies copies copies" auto
       / minmax(0, 1fr) minmax(9rem, 25%) minmax(9rem, 25%);
   }
 

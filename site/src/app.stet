@@ -2,6 +2,7 @@
 import icons { Icon }
 import widgets/shortcuts
 import ./controls { Controls, Tools }
+import ./draft
 import ./gallery { Gallery }
 import ./help { Help }
 import ./keys { commands_for }
@@ -19,6 +20,11 @@ var listener = shortcuts.Listener()
 
 fn move_on() {
   if play.next_puzzle is some(next) { play.choose(next) } else { @open_popup = :gallery }
+}
+
+fn edit_a_copy() {
+  draft.change_to(play.puzzle.design)
+  @open_popup = :workshop
 }
 
 fn press(event: KeyEvent) {
@@ -50,6 +56,11 @@ view Page() {
       <Advice/>
       <Counts/>
       <ColorKey/>
+      <div class="copies">
+        <button class="ghost" on.click={edit_a_copy()}>
+          <Icon name={icons.pencil}/>"Edit a copy"
+        </button>
+      </div>
     </main>
     if @open_popup == :gallery { <Gallery on.close={@open_popup = :nothing}/> }
     if @open_popup == :help { <Help on.close={@open_popup = :nothing}/> }

@@ -1,14 +1,18 @@
 // The film that's being made. Every tab shares it.
+import extra/undo { History }
 import storage
 import ./design { Design }
 import ./frame { Frame }
 import ./paint { Paint }
 import ./verdict { verdict_on }
 
-live slot = storage.slot("draft", Design(:square3))
+live slot = storage.slot("draft", Design(:square3), on.outside_change: forget_history())
+
+var history = History<Design>.new()
 
 pub live design = @slot.value
 pub live verdict = verdict_on(@design)
+pub live can_undo = @history.can_undo()
 
 pub fn choose_frame(frame: Frame) {
   if frame != @design.frame { change_to(Design(frame)) }
@@ -20,6 +24,16 @@ pub fn put(paint: Paint, patch: Int) {
   change_to(painted)
 }
 
-fn change_to(changed: Design) {
-  if changed != @design { @slot.set(changed) }
+pub fn change_to(changed: Design) {
+  if changed == @design { return }
+  @history.record(@design)
+  @slot.set(changed)
 }
+
+pub fn take_back() {
+  var earlier = copy @design
+  if @history.undo(edit earlier) { @slot.set(earlier) }
+}
+
+// An Undo here would erase what another tab has drawn since.
+fn forget_history() { @history.clear() }

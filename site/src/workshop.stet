@@ -1,4 +1,5 @@
 // The dialog in which to make a film.
+import icons { Icon }
 import ./draft
 import ./easel { Easel }
 import ./frame { Frame }
@@ -23,6 +24,9 @@ pub view Workshop(on.close) {
     </div>
     <div class="verdict" class.playable={draft.verdict is :par(_)}>
       <p role="status">{draft.verdict.words()}</p>
+      <button disabled={not draft.can_undo} on.click={draft.take_back()}>
+        <Icon name={icons.undo_2}/>"Undo"
+      </button>
     </div>
   </Popup>
 }

@@ -4,10 +4,11 @@ import ./design { Design }
 import ./helpers { random_design }
 import ./making { draft_shown, draw, open_workshop, patch_of, shown_in, verdict_shown }
 import ./model { board_of }
-import ./screen { turns_taken }
+import ./screen { choose_film, turn, turns_taken }
 
 with test_tabs
 
+const undo = css(".verdict button")
 const first_draft = "aaaaaaaaa 333333333 333333333"
 
 test "the verdict follows each change, and the draft outlasts a reload" {
@@ -153,6 +154,7 @@ test "of two tabs' drafts, the last changed is kept" {
   (first, second) = (open_workshop(), open_workshop())
   draw(second, "picture", "444 333 333")
   draw(first, "picture", "222 333 333")
+  expect second.is_disabled(undo) and first.is_enabled(undo)
   second.reload()
   second.click("Make a film")
   expect draft_shown(second) == "aaaaaaaaa 333333333 222333333"
@@ -172,4 +174,44 @@ test "a damaged draft gives way to the first one, and costs no try" {
     tab.click("Make a film")
     expect draft_shown(tab) == first_draft
   }
+}
+
+test "a copy is of the film as it was dipped, and editing it leaves the film and its try alone" {
+  set_time_limit(120s)
+  tab = open_workshop()
+  tab.click("Close")
+  choose_film(tab, "Sash")
+  turn(tab, "C")
+  playing = tab.name_of(css("#film"))
+  tab.click("Edit a copy")
+  expect draft_shown(tab) == "aaaabbbbb 343235125 432343234" and verdict_shown(tab) == "Par 3."
+  draw(tab, "dip", "999")
+  tab.click("Close")
+  expect tab.name_of(css("#film")) == playing and turns_taken(tab) == "1"
+}
+
+test "Undo takes back a copy, a new wand and each stroke, and skips what changed nothing" {
+  set_time_limit(120s)
+  tab = open_workshop()
+  expect tab.is_disabled(undo)
+  draw(tab, "pools", "b")
+  tab.double_click(patch_of("dip", 1))
+  tab.type("Wand", "Round of 7")
+  tab.click("Close")
+  tab.click("Edit a copy")
+  expect draft_shown(tab) == "aaaaaaaaa 333333333 234234234" and tab.value("Wand") == "square3"
+  for earlier in [
+    "aaaaaaa 3333333 3333333",
+    "baaaaaaaa 343333333 333333333",
+    "baaaaaaaa 333333333 333333333",
+    first_draft,
+  ] {
+    tab.click(undo)
+    expect draft_shown(tab) == earlier
+  }
+
+  expect tab.is_disabled(undo)
+  tab.reload()
+  tab.click("Make a film")
+  expect draft_shown(tab) == first_draft
 }
