@@ -1,14 +1,22 @@
 // The film that's being made. Every tab shares it.
-import extra/undo { History }
 import storage
+import worker
+import extra/undo { History }
 import ./design { Design }
+import ./finder { find_dip }
 import ./frame { Frame }
 import ./paint { Paint }
-import ./verdict { verdict_on }
+import ./verdict { Par, verdict_on }
 
-live slot = storage.slot("draft", Design(:square3), on.outside_change: forget_history())
+// This leaves time to show the result within 5 seconds, however slow the device is.
+const longest_search = 4.5s
+
+live slot = storage.slot("draft", Design(:square3), on.outside_change: take_in())
 
 var history = History<Design>.new()
+
+// The par that the last search found no dip for, until the draft changes.
+pub var missed_par: Par? = none
 
 pub live design = @slot.value
 pub live verdict = verdict_on(@design)
@@ -26,14 +34,49 @@ pub fn put(paint: Paint, patch: Int) {
 
 pub fn change_to(changed: Design) {
   if changed == @design { return }
+  drop_search()
   @history.record(@design)
   @slot.set(changed)
 }
 
 pub fn take_back() {
   var earlier = copy @design
-  if @history.undo(edit earlier) { @slot.set(earlier) }
+  if not @history.undo(edit earlier) { return }
+  drop_search()
+  @slot.set(earlier)
 }
 
 // An Undo here would erase what another tab has drawn since.
-fn forget_history() { @history.clear() }
+fn take_in() {
+  @history.clear()
+  drop_search()
+}
+
+pub action search(par: Par) {
+  restart if running
+
+  @missed_par = none
+  asked = copy @design
+  found = await race(() => await find_in_worker(asked, par), () => await give_up())
+
+  // A tab that was frozen meanwhile hasn't heard of other tabs' changes.
+  @slot.read_again()
+  if @design != asked { return }
+  if found is some(dipped) { change_to(dipped) } else { @missed_par = par }
+}
+
+// The worker may fail to load, as when the device has gone offline.
+fn find_in_worker(asked: Design, par: Par) -> Design? {
+  await worker.run(() => find_dip(asked, par)) else find_dip(asked, par)
+}
+
+fn give_up() -> Design? {
+  await sleep(longest_search)
+  none
+}
+
+// A search's result is for the draft that it began with.
+fn drop_search() {
+  search.stop()
+  @missed_par = none
+}

@@ -1,5 +1,5 @@
 // Helpers for page tests, which use the workshop as a maker would.
-import test_tabs { BrowserTab, css }
+import test_tabs { BrowserTab, css, wait }
 import ./screen { open_game }
 
 // These tests seldom look at the wand, and its frames take most of a test's time.
@@ -33,3 +33,15 @@ pub fn draft_shown(tab: BrowserTab) -> Text {
 }
 
 pub fn verdict_shown(tab: BrowserTab) -> Text { tab.texts(css(".verdict p"))[0] }
+
+pub fn start_search(tab: BrowserTab, par: Int) {
+  tab.type("Par to find", "{par}")
+  tab.click("Find a dip")
+}
+
+// Returns what the search says when it has ended.
+pub fn search_for(tab: BrowserTab, par: Int) -> Text {
+  start_search(tab, par)
+  wait(100ms)
+  tab.texts(css("#search")).join("")
+}

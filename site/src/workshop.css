@@ -48,3 +48,34 @@
   border-color: #35cf8d;
   font-weight: 700;
 }
+
+.finishing {
+  display: flex;
+  flex-wrap: wrap;
+  align-items: start;
+  gap: 0 2rem;
+}
+
+form {
+  display: grid;
+  flex: auto;
+  grid-template-columns: minmax(0, 1fr) auto;
+  align-items: end;
+  gap: 0.25rem 0.5rem;
+  margin: 0;
+}
+
+form > * {
+  margin: 0;
+}
+
+select {
+  width: 100%;
+}
+
+form p {
+  grid-column: 1 / -1;
+  min-height: 1lh;
+  color: #ffe9b0;
+  font-size: 0.85rem;
+}

@@ -5,6 +5,7 @@ import ./easel { Easel }
 import ./frame { Frame }
 import ./paint { Layer }
 import ./popup { Popup }
+import ./verdict { Par, highest_par }
 
 pub view Workshop(on.close) {
   <Popup title="Workshop" on.close={on.close()}>
@@ -28,5 +29,24 @@ pub view Workshop(on.close) {
         <Icon name={icons.undo_2}/>"Undo"
       </button>
     </div>
+    <div class="finishing"><FindForm/></div>
   </Popup>
+}
+
+view FindForm() {
+  var par: Par = 3
+
+  <form on.submit={draft.search(@par)}>
+    <label>
+      "Par to find"
+      <select value={edit @par}>
+        for turns in 1..=highest_par { <option value={turns}>{turns}</option> }
+      </select>
+    </label>
+    <button>"Find a dip"</button>
+    <p id="search" role="status">
+      if draft.search.running { "Searching…" }
+      if draft.missed_par is some(missed) { "No dip found for par {missed}." }
+    </p>
+  </form>
 }
