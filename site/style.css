@@ -121,6 +121,14 @@ canvas {
   border-color: var(--edge);
 }
 
+/* A maker's name for a film can be any text. */
+.name {
+  max-width: 100%;
+  overflow: clip;
+  overflow-wrap: anywhere;
+  white-space: pre-wrap;
+}
+
 .stars {
   color: #f8c445;
   font-size: 1.2em;

@@ -1,6 +1,7 @@
 // Colors Before the Pop: turn a soap film until its colors match a picture.
 import icons { Icon }
 import widgets/shortcuts
+import widgets/toasts { ToastList }
 import ./controls { Controls, Tools }
 import ./draft
 import ./gallery { Gallery }
@@ -9,6 +10,7 @@ import ./keys { commands_for }
 import ./panel { Advice, ColorKey, Counts, LevelHeading }
 import ./play
 import ./saved { TrySlots }
+import ./shelf { FilmSlots }
 import ./stage { Stage }
 import ./target { Target }
 import ./workshop { Workshop }
@@ -46,6 +48,7 @@ fn press(event: KeyEvent) {
 view Page() {
   <div class="page dark" on.keydown={press(event)}>
     <TrySlots/>
+    <FilmSlots/>
     <TopBar/>
     <main>
       <LevelHeading/>
@@ -65,6 +68,7 @@ view Page() {
     if @open_popup == :gallery { <Gallery on.close={@open_popup = :nothing}/> }
     if @open_popup == :help { <Help on.close={@open_popup = :nothing}/> }
     if @open_popup == :workshop { <Workshop on.close={@open_popup = :nothing}/> }
+    <ToastList/>
   </div>
 }
 

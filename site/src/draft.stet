@@ -76,7 +76,7 @@ fn give_up() -> Design? {
 }
 
 // A search's result is for the draft that it began with.
-fn drop_search() {
+pub fn drop_search() {
   search.stop()
   @missed_par = none
 }

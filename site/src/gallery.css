@@ -29,3 +29,13 @@ text {
   dominant-baseline: central;
   text-anchor: middle;
 }
+
+h3 {
+  margin: 0.5rem 0 0;
+  font-family: var(--font-heading);
+  font-size: 1.3rem;
+}
+
+section p {
+  margin: 0.4rem 0 0.8rem;
+}

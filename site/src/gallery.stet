@@ -5,35 +5,53 @@ import ./popup { Popup }
 import ./progress { most_stars }
 import ./puzzle { Puzzle, originals }
 import ./saved
+import ./shelf
 import ./spectrum { band_of }
 import ./stars { Stars }
 
 pub view Gallery(on.close) {
+  live own = shelf.library.own_puzzles()
+
   <Popup title="Choose a film" on.close={on.close()}>
-    <p>
-      "You have {originals.sum(puzzle => saved.stars(puzzle))} of {originals.size * most_stars} stars."
-    </p>
-    <div class="films">
-      for index, puzzle in originals key index {
-        stars = saved.stars(puzzle)
-        is_begun = saved.kept_try(puzzle).attempt.effort.is_spent()
-        mark = if is_begun { ", in progress" } else { "" }
-        <button
-          aria-label="{puzzle.name}, {stars.with_noun("star", "stars")}{mark}"
-          aria-current={puzzle.id == play.puzzle.id}
-          on.click={
-            play.choose(puzzle)
-            on.close()
-          }
-        >
-          <Thumbnail puzzle={puzzle}/>
-          "{index + 1}. {puzzle.name}"
-          <Stars count={stars}/>
-          if is_begun { <span class="badge warning">"In progress"</span> }
-        </button>
+    <p>"You have {star_total(originals)} stars."</p>
+    <Films puzzles={originals} on.chosen={on.close()}/>
+    <section id="own" aria-label="Your films">
+      <h3>"Your films"</h3>
+      if @own.is_empty() {
+        <p>"There are none yet. Make a film, or open a friend's link."</p>
+      } else {
+        <p>"Your films have {star_total(@own)} stars."</p>
+        <Films puzzles={@own} on.chosen={on.close()}/>
       }
-    </div>
+    </section>
   </Popup>
+}
+
+fn star_total(puzzles: [Puzzle]) -> Text {
+  "{puzzles.sum(puzzle => saved.stars(puzzle))} of {puzzles.size * most_stars}"
+}
+
+view Films(puzzles: [Puzzle], on.chosen) {
+  <div class="films">
+    for index, puzzle in puzzles key puzzle.id {
+      stars = saved.stars(puzzle)
+      is_begun = saved.kept_try(puzzle).attempt.effort.is_spent()
+      mark = if is_begun { ", in progress" } else { "" }
+      <button
+        aria-label="{puzzle.name}, {stars.with_noun("star", "stars")}{mark}"
+        aria-current={puzzle.id == play.puzzle.id}
+        on.click={
+          play.choose(puzzle)
+          on.chosen()
+        }
+      >
+        <Thumbnail puzzle={puzzle}/>
+        <span class="name">"{index + 1}. {puzzle.name}"</span>
+        <Stars count={stars}/>
+        if is_begun { <span class="badge warning">"In progress"</span> }
+      </button>
+    }
+  </div>
 }
 
 // A picture is drawn in pixels, and this many across. That gives the smallest patches 12 px type.

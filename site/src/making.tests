@@ -1,11 +1,16 @@
 // Helpers for page tests, which use the workshop as a maker would.
 import test_tabs { BrowserTab, css, wait }
-import ./screen { open_game }
+import ./screen { open_game, turns_taken }
 
 // These tests seldom look at the wand, and its frames take most of a test's time.
-pub fn open_workshop() -> BrowserTab {
+pub fn open_slow_game() -> BrowserTab {
   tab = open_game()
   tab.set_frame_rate(1)
+  tab
+}
+
+pub fn open_workshop() -> BrowserTab {
+  tab = open_slow_game()
   tab.click("Make a film")
   tab
 }
@@ -44,4 +49,37 @@ pub fn search_for(tab: BrowserTab, par: Int) -> Text {
   start_search(tab, par)
   wait(100ms)
   tab.texts(css("#search")).join("")
+}
+
+pub fn save_as(tab: BrowserTab, name: Str) {
+  tab.type("Name", name)
+  tab.click("Save")
+}
+
+pub fn make_film(tab: BrowserTab, name: Str, picture: Str) {
+  tab.click("Make a film")
+  draw(tab, "picture", picture)
+  save_as(tab, name)
+}
+
+// The open film's name, its lowest side and the turns spent, as in "Sash C 1".
+pub fn film_open(tab: BrowserTab) -> Text {
+  side = tab.name_of(css("#film")).words().list()[4]
+  "{tab.texts(css(".heading h2"))[0]} {side} {turns_taken(tab)}"
+}
+
+// What a screen reader calls each of "Your films".
+pub fn own_films(tab: BrowserTab) -> List<Text> {
+  tab.click("Films")
+  count = tab.count(css("#own button"))
+  names = List.filled_by(count, index => tab.name_of(own_film(index)))
+  tab.click("Close")
+  names
+}
+
+pub fn own_film(index: Int) -> Text { css("#own button:nth-of-type({index + 1})") }
+
+pub fn ending(tab: BrowserTab) -> Text {
+  wait(6s)
+  tab.texts(css(".ending p")).join("")
 }

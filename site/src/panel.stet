@@ -1,13 +1,14 @@
 // What's written beside the wand.
 import ./advice { reminder_for }
 import ./play
-import ./puzzle { originals }
 import ./spectrum { Band }
 
 pub view LevelHeading() {
   <div class="heading">
-    <p class="level-number">"Film {play.position + 1} of {originals.size}"</p>
-    <h2>{play.puzzle.name}</h2>
+    <p class="level-number">
+      "{if play.is_original { "Film" } else { "Your film" }} {play.position + 1} of {play.list.size}"
+    </p>
+    <h2 class="name">{play.puzzle.name}</h2>
     <p class="tip">{play.puzzle.tip}</p>
   </div>
 }

@@ -1,4 +1,5 @@
 // The film that's being played, and all that a player can do to it.
+import widgets/toasts
 import ./advice { hint_for }
 import ./game { Outcome }
 import ./grip { Grip }
@@ -8,6 +9,7 @@ import ./pose { Pose }
 import ./puzzle { Puzzle, originals }
 import ./saved
 import ./shape { Side }
+import ./shelf
 import ./sounds
 import ./wand { Wand }
 
@@ -27,8 +29,10 @@ live attempt = @journal.attempt
 pub live game = @attempt.game
 pub live effort = @attempt.effort
 pub live shape = @puzzle.design.frame.shape
-pub live position = originals.find_where(it => it.id == @puzzle.id) else panic("it's listed")
-pub live next_puzzle: Puzzle? = originals.get(@position + 1)
+pub live is_original = originals.any(it => it.id == @puzzle.id)
+pub live list = if @is_original { originals } else { shelf.library.own_puzzles() }
+pub live position = @list.find_where(it => it.id == @puzzle.id) else panic("it's listed")
+pub live next_puzzle: Puzzle? = @list.get(@position + 1)
 pub live stars = @effort.stars(@puzzle.par)
 pub live wand = Wand(@puzzle.dip().film)
 
@@ -98,6 +102,16 @@ pub fn dip_again() {
 pub fn choose(choice: Puzzle) {
   kept = saved.kept_try(choice)
   if choice != @puzzle or kept.steps != @journal.steps { open(choice, kept) }
+}
+
+// Opens a film that has been made or sent. It's added unless it's here already, under any name.
+pub fn receive(arrival: Puzzle) {
+  if not shelf.add(arrival) { toasts.show("You already have this film.", duration: 10s) }
+  kept = shelf.library.find(arrival.id) else panic("it has been added")
+
+  // Even if it's open here, another tab may have opened another since.
+  saved.set_last_opened(kept)
+  choose(kept)
 }
 
 fn open(take choice: Puzzle, take opened: Journal) {

@@ -4,6 +4,7 @@ import storage
 import ./journal { Journal, Step, resume }
 import ./progress { Progress, StarCount }
 import ./puzzle { Puzzle, originals }
+import ./shelf
 
 live progress = storage.slot("progress", Progress {}, on.outside_change: save_missing_stars())
 live muted = storage.slot("muted", false)
@@ -12,7 +13,7 @@ live muted = storage.slot("muted", false)
 var won = Progress {}
 
 // The steps of each film's try, by its `saved_as`. `TrySlots` keeps these and storage in step.
-var tries = Map.of(originals, puzzle => (puzzle.saved_as, stored_steps(puzzle)))
+pub var tries = Map.of(shelf.library.puzzles(), puzzle => (puzzle.saved_as, stored_steps(puzzle)))
 
 pub live is_muted = @muted.value
 
@@ -38,7 +39,7 @@ fn save_missing_stars() {
 }
 
 pub fn last_opened() -> Puzzle {
-  originals.first_where(puzzle => puzzle.saved_as == @progress.value.current_level)
+  shelf.library.puzzles().first_where(puzzle => puzzle.saved_as == @progress.value.current_level)
     else originals[0]
 }
 
@@ -48,6 +49,14 @@ pub fn set_last_opened(puzzle: Puzzle) {
 }
 
 pub fn kept_try(puzzle: Puzzle) -> Journal { resume(puzzle.dip(), @tries[puzzle.saved_as]) }
+
+// A film that joins the library may have a try already, from another tab or from before some damage.
+pub fn read_new_tries() {
+  for film in shelf.library.own {
+    puzzle = film.puzzle
+    if not @tries.has(puzzle.saved_as) { @tries[puzzle.saved_as] = stored_steps(puzzle) }
+  }
+}
 
 pub fn keep_try(puzzle: Puzzle, journal: Journal) {
   @tries[puzzle.saved_as] = journal.steps
@@ -65,7 +74,7 @@ fn stored_steps(puzzle: Puzzle) -> List<Step> {
 
 // This draws nothing. A view is the only way to have a slot for each item of a list.
 pub view TrySlots() {
-  for puzzle in originals key puzzle.saved_as { <TrySlot puzzle={puzzle}/> }
+  for puzzle in shelf.library.puzzles() key puzzle.saved_as { <TrySlot puzzle={puzzle}/> }
 }
 
 view TrySlot(puzzle: Puzzle) {

@@ -58,7 +58,7 @@
 
 form {
   display: grid;
-  flex: auto;
+  flex: 1 14rem;
   grid-template-columns: minmax(0, 1fr) auto;
   align-items: end;
   gap: 0.25rem 0.5rem;

@@ -1,10 +1,13 @@
 // The dialog in which to make a film.
 import icons { Icon }
+import unicode
 import ./draft
 import ./easel { Easel }
 import ./frame { Frame }
 import ./paint { Layer }
+import ./play
 import ./popup { Popup }
+import ./puzzle { Name, longest_name, make_puzzle }
 import ./verdict { Par, highest_par }
 
 pub view Workshop(on.close) {
@@ -29,7 +32,7 @@ pub view Workshop(on.close) {
         <Icon name={icons.undo_2}/>"Undo"
       </button>
     </div>
-    <div class="finishing"><FindForm/></div>
+    <div class="finishing"><FindForm/><SaveForm on.saved={on.close()}/></div>
   </Popup>
 }
 
@@ -47,6 +50,37 @@ view FindForm() {
     <p id="search" role="status">
       if draft.search.running { "Searching…" }
       if draft.missed_par is some(missed) { "No dip found for par {missed}." }
+    </p>
+  </form>
+}
+
+view SaveForm(on.saved) {
+  var typed = ""
+  var was_refused = false
+
+  live name = Name.of(unicode.trim(@typed))
+  live has_par = draft.verdict is :par(_)
+  live shows_refusal = @was_refused and @name is none
+
+  fn save() {
+    @was_refused = @name is none
+    play.receive(make_puzzle(@name else return, draft.design) else return)
+    draft.drop_search()
+    on.saved()
+  }
+
+  <form on.submit={save()}>
+    <label>
+      "Name"
+      <input autocomplete="off" aria-invalid={@shows_refusal} value={edit @typed}/>
+    </label>
+    <button class="primary" disabled={not @has_par}>"Save"</button>
+    <p id="saving" role="status">
+      if not @has_par {
+        "Saving needs a par."
+      } else if @shows_refusal {
+        "A name needs 1 to {longest_name} characters."
+      }
     </p>
   </form>
 }

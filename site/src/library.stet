@@ -1,0 +1,31 @@
+// All the films that a player has: the 18, and their own.
+import ./puzzle { Puzzle, originals }
+
+pub data OwnFilm { puzzle: Puzzle, saved_at: Moment }
+
+pub type Library { pub readonly own: List<OwnFilm> }
+
+pub fn Library.new() -> Library { Library { own: [] } }
+
+pub fn Library.own_puzzles(self) -> List<Puzzle> { @own.map(film => film.puzzle) }
+
+pub fn Library.puzzles(self) -> List<Puzzle> { originals + @own_puzzles() }
+
+// The film that has this wand, threads, dip and picture, whatever its name.
+pub fn Library.find(self, id: Str) -> Puzzle? {
+  if originals.first_where(puzzle => puzzle.id == id) is some(puzzle) { return puzzle }
+  @own.first_where(film => film.puzzle.id == id)?.puzzle
+}
+
+// Puts a film in its place, oldest first. Returns false if it's already here.
+pub fn Library.add(edit self, take film: OwnFilm) -> Bool {
+  if @find(film.puzzle.id) is not none { return false }
+  place = @own.find_where(other => other.saved_at > film.saved_at) else @own.size
+  @own.insert(place, film)
+  true
+}
+
+// When a new film counts as saved. It's after all the others, even if the clock has been set back.
+pub fn Library.time_for_new_film(self, now: Moment) -> Moment {
+  if @own.last() is some(newest) { max(now, newest.saved_at + 1ms) } else { now }
+}

@@ -1,0 +1,87 @@
+// Keeps the player's own films in the browser. Each has a key of its own, so neither another tab's
+// save nor damage to one can cost another.
+import json { Json }
+import storage
+import ./design { read_design }
+import ./library { Library, OwnFilm }
+import ./puzzle { Name, Puzzle, make_puzzle }
+import ./saved
+
+// A film's key is this and its id, which spells out its design. Its par is never stored.
+const prefix = "film/"
+
+data Label { name: Name, saved_at: Moment }
+Label is Json
+
+// It only grows, so a film that's open is always listed.
+pub var library = with_stored_films(Library())
+
+// The films that `FilmSlots` has yet to save.
+var unsaved: List<OwnFilm> = []
+
+live other_tabs = storage.watch(prefix, on.outside_change: take_in())
+
+// Returns false if the film was already here.
+pub fn add(puzzle: Puzzle) -> Bool {
+  take_in()
+  is_new = @library.add(OwnFilm { puzzle, saved_at: @library.time_for_new_film(Clock.now()) })
+  saved.read_new_tries()
+
+  // One that was here may have been damaged in storage since this tab read it.
+  if @library.own.first_where(it => it.puzzle.id == puzzle.id) is some(film) {
+    if not @unsaved.has(film) { @unsaved.push(film) }
+  }
+
+  is_new
+}
+
+fn take_in() {
+  @library = with_stored_films(@library)
+  saved.read_new_tries()
+}
+
+// A tab that's frozen, or in the back/forward cache, doesn't hear of other tabs' saves.
+task catch_up {
+  loop {
+    await Window.wait_for(["visibilitychange"])
+    take_in()
+  }
+}
+
+fn with_stored_films(take known: Library) -> Library {
+  for key in Storage.keys(:local) {
+    id = key.strip_prefix(prefix) else continue
+    if known.find(id) is none and stored_film(id) is some(film) { _ = known.add(film) }
+  }
+
+  known
+}
+
+fn stored_film(id: Str) -> OwnFilm? {
+  label = try stored_label(id)
+  puzzle = try make_puzzle(label.name, try read_design(id))
+  if puzzle.id == id { OwnFilm { puzzle, saved_at: label.saved_at } } else { none }
+}
+
+fn stored_label(id: Str) -> Label? {
+  json.try_decode<Label>(try Storage.get(:local, "{prefix}{id}"))
+}
+
+// This draws nothing. A slot gives the notice if storage is full.
+pub view FilmSlots() {
+  for film in @unsaved key film.puzzle.id { <FilmSlot film={film}/> }
+}
+
+view FilmSlot(film: OwnFilm) {
+  live label = Label { name: film.puzzle.name, saved_at: film.saved_at }
+  live slot = storage.slot("{prefix}{film.puzzle.id}", @label)
+
+  // Each step of play is another chance. If another tab has saved this film first, its name stays.
+  task save {
+    restart on saved.tries
+
+    id = film.puzzle.id
+    if stored_label(id) is none { @slot.set(@label) }
+    if stored_label(id) is not none { @unsaved.retain(other => other.puzzle.id != id) }
+  }
+}
