@@ -6,6 +6,7 @@ import ./design { Design }
 import ./finder { find_dip }
 import ./frame { Frame }
 import ./paint { Paint }
+import ./saved
 import ./verdict { Par, verdict_on }
 
 // This leaves time to show the result within 5 seconds, however slow the device is.
@@ -50,6 +51,14 @@ pub fn take_back() {
 fn take_in() {
   @history.clear()
   drop_search()
+}
+
+// If storage was full, each step of play is another chance, as it is for a try. Unlike `set`, this
+// won't erase another tab's later change.
+task save_again {
+  restart on saved.tries
+
+  if @slot.has_failed { @slot.change(_ => {}) }
 }
 
 pub action search(par: Par) {

@@ -73,15 +73,17 @@ pub view FilmSlots() {
 }
 
 view FilmSlot(film: OwnFilm) {
-  live label = Label { name: film.puzzle.name, saved_at: film.saved_at }
-  live slot = storage.slot("{prefix}{film.puzzle.id}", @label)
+  live slot = storage.slot<Label?>("{prefix}{film.puzzle.id}", none)
 
   // Each step of play is another chance. If another tab has saved this film first, its name stays.
   task save {
     restart on saved.tries
 
     id = film.puzzle.id
-    if stored_label(id) is none { @slot.set(@label) }
+    if stored_label(id) is none {
+      @slot.set(Label { name: film.puzzle.name, saved_at: film.saved_at })
+    }
+
     if stored_label(id) is not none { @unsaved.retain(other => other.puzzle.id != id) }
   }
 }
