@@ -1,5 +1,6 @@
 // Colors Before the Pop: turn a soap film until its colors match a picture.
 import icons { Icon }
+import router
 import widgets/shortcuts
 import widgets/toasts { ToastList }
 import ./controls { Controls, Tools }
@@ -10,12 +11,15 @@ import ./keys { commands_for }
 import ./panel { Advice, ColorKey, Counts, LevelHeading }
 import ./play
 import ./saved { TrySlots }
+import ./sharing { BrowserCopier, Copier, LinkToCopy, link_to_open_film, open_linked_film }
 import ./shelf { FilmSlots }
 import ./stage { Stage }
 import ./target { Target }
 import ./workshop { Workshop }
 
-type OpenPopup = nothing | gallery | help | workshop
+with Copier = BrowserCopier {}
+
+type OpenPopup = nothing | gallery | help | workshop | link(Text)
 
 var open_popup = OpenPopup.nothing
 var listener = shortcuts.Listener()
@@ -27,6 +31,19 @@ fn move_on() {
 fn edit_a_copy() {
   draft.change_to(play.puzzle.design)
   @open_popup = :workshop
+}
+
+action copy_link() {
+  skip if running
+
+  link = link_to_open_film()
+  if await Copier.write(link) is :copied { toasts.show("Link copied.", kind: :success) } else { @open_popup = :link(link) }
+}
+
+task follow_links {
+  restart on router.fragment()
+
+  if open_linked_film() { @open_popup = :nothing }
 }
 
 fn press(event: KeyEvent) {
@@ -63,11 +80,13 @@ view Page() {
         <button class="ghost" on.click={edit_a_copy()}>
           <Icon name={icons.pencil}/>"Edit a copy"
         </button>
+        <button class="ghost" on.click={copy_link()}><Icon name={icons.link}/>"Copy link"</button>
       </div>
     </main>
     if @open_popup == :gallery { <Gallery on.close={@open_popup = :nothing}/> }
     if @open_popup == :help { <Help on.close={@open_popup = :nothing}/> }
     if @open_popup == :workshop { <Workshop on.close={@open_popup = :nothing}/> }
+    if @open_popup is :link(link) { <LinkToCopy link={link} on.close={@open_popup = :nothing}/> }
     <ToastList/>
   </div>
 }
