@@ -37,7 +37,11 @@ action copy_link() {
   skip if running
 
   link = link_to_open_film()
-  if await Copier.write(link) is :copied { toasts.show("Link copied.", kind: :success) } else { @open_popup = :link(link) }
+  if await Copier.write(link) is :copied {
+    toasts.show("Link copied.", kind: :success)
+  } else {
+    @open_popup = :link(link)
+  }
 }
 
 task follow_links {
@@ -86,7 +90,9 @@ view Page() {
     if @open_popup == :gallery { <Gallery on.close={@open_popup = :nothing}/> }
     if @open_popup == :help { <Help on.close={@open_popup = :nothing}/> }
     if @open_popup == :workshop { <Workshop on.close={@open_popup = :nothing}/> }
-    if @open_popup is :link(link) { <LinkToCopy link={link} on.close={@open_popup = :nothing}/> }
+    if @open_popup is :link(link) {
+      <LinkToCopy link={link} on.close={@open_popup = :nothing}/>
+    }
     <ToastList/>
   </div>
 }

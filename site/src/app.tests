@@ -64,6 +64,14 @@ test "the help explains tries, and what they cost" {
   }
 }
 
+test "the help explains the workshop and links" {
+  tab = open_game()
+  tab.click("How to play")
+  for words in ["Make a film", "Edit a copy", "Find a dip", "Your films", "Copy link"] {
+    expect tab.has_text(css("dialog"), words)
+  }
+}
+
 test "the sound stays off after a reload" {
   tab = open_game()
   tab.click("Mute")

@@ -32,6 +32,13 @@ pub view Help(on.close) {
         <p>
           "Each film keeps your try, even if it pops, you reload or you open another film. The gallery marks those in progress. Only a match ends a try: dip again after one to start afresh."
         </p>
+        <h3>"The workshop"</h3>
+        <p>
+          "“Make a film” opens your draft, and “Edit a copy” starts from the open film. Choose a wand, and paint its pools, its picture and the dip that it starts from. A thread runs wherever two pools meet."
+        </p>
+        <p>
+          "Few dips can reach a picture, so pick a par and press “Find a dip”. It may miss one that exists. Once your draft has a par, name it and save it. It joins “Your films” in the gallery, and never changes."
+        </p>
       </div>
       <div>
         <h3>"Keys"</h3>
@@ -40,6 +47,10 @@ pub view Help(on.close) {
         <h3>"Hints"</h3>
         <p>
           "A hint names your next turn. At a dead end, it says how many steps to undo, or to dip again. Either kind costs the star."
+        </p>
+        <h3>"Sharing"</h3>
+        <p>
+          "“Copy link” gives a link that holds the open film and its name, but not your try or your stars. A friend who opens it gets that film."
         </p>
       </div>
     </div>
