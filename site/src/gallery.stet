@@ -59,7 +59,7 @@ const picture_size = 96.0
 
 view Thumbnail(puzzle: Puzzle) {
   live game = puzzle.dip()
-  live layout = Layout(@game.film)
+  live layout = Layout.without_borders(@game.film)
 
   unit = picture_size / 2.0
 

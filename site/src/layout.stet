@@ -44,6 +44,13 @@ pub fn bead_of(shape: Shape, side: Side) -> Point {
 }
 
 pub fn Layout.new(film: Film) -> Layout {
+  var layout = Layout.without_borders(film)
+  layout.add_borders(film)
+  layout
+}
+
+// Following the borders takes most of a layout's time.
+pub fn Layout.without_borders(film: Film) -> Layout {
   last_column = F64(film.patches.map(patch => patch.spot.column).max() else 0)
   last_row = F64(film.patches.map(patch => patch.spot.row).max() else 0)
   pitch = 2.0 * reach(film.shape) / (last_column + 1.0)
@@ -53,9 +60,7 @@ pub fn Layout.new(film: Film) -> Layout {
     y: (F64(patch.spot.row) - last_row / 2.0) * down * pitch,
   })
 
-  var layout = Layout { shape: film.shape, pitch, centers }
-  layout.add_borders(film)
-  layout
+  Layout { shape: film.shape, pitch, centers }
 }
 
 fn Layout.add_borders(edit self, film: Film) {

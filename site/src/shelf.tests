@@ -1,4 +1,6 @@
 import test_tabs { css, role, wait }
+import ./finder { find_dip }
+import ./helpers { random_design }
 import ./making {
   draft_shown, draw, ending, film_open, make_film, open_slow_game, open_workshop, own_film,
   own_films, save_as, search_for, verdict_shown,
@@ -224,4 +226,25 @@ test "a film that had no room doesn't rename the same film that another tab has 
   tab.press("c")
   tab.reload()
   expect own_films(tab) == ["Theirs, 0 stars, in progress"]
+}
+
+test "a hundred films on the largest round wand are all listed, in order, and can be played" {
+  set_time_limit(5m)
+  tab = open_slow_game()
+  var count = 0, seed = 0
+  while count < 100 {
+    seed += 1
+    design = find_dip(random_design(:round19, seed, 3), 6) else continue
+    label = Label { name: Name("Film {count}"), saved_at: Moment.from_ms(count) }
+    tab.store(:local, "film/{design.id()}", json.encode(label), is_heard: false)
+    count += 1
+  }
+
+  tab.reload()
+  tab.click("Films")
+  expect tab.texts(css("#own .name")) == List.filled_by(100, index => "{index + 1}. Film {index}")
+  expect tab.is_visible("Your films have 0 of 300 stars.")
+  tab.click(own_film(99))
+  tab.click("Hint")
+  expect tab.has_text(css(".advice"), "The match is 6 turns away.")
 }
