@@ -135,6 +135,12 @@ canvas {
   letter-spacing: 0.08em;
 }
 
+/* In their usual corner, they'd cover Undo and Hint. */
+.toasts {
+  --toasts-inset: 0.5rem 50% auto auto;
+  translate: 50%;
+}
+
 dialog {
   width: min(47rem, 100vw - 1.5rem);
   max-width: none;

@@ -57,8 +57,10 @@ pub fn Design.pools_by_threads(self) -> List<Pool> {
   firsts.map(first => Pool(Set.of(firsts[..first]).size))
 }
 
+pub fn Design.tidied(self) -> Design { Design { ..self, pools: @pools_by_threads() } }
+
 // Two designs are the same film just when their ids are equal. Stars and tries are saved under it.
-pub fn Design.id(self) -> Text { Design { ..self, pools: @pools_by_threads() }.code() }
+pub fn Design.id(self) -> Text { @tidied().code() }
 
 // A design as a line of text, such as "square3-aaaaaabbb-333333333-444222333".
 pub fn Design.code(self) -> Text {

@@ -58,7 +58,9 @@ fn take_in() {
 task save_again {
   restart on saved.tries
 
-  if @slot.has_failed { @slot.change(_ => {}) }
+  if @slot.has_failed {
+    @slot.change(_ => {})
+  }
 }
 
 pub action search(par: Par) {

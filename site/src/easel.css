@@ -80,7 +80,6 @@ svg {
   inset: 0;
   width: 100%;
   height: 100%;
-  pointer-events: none;
 }
 
 line {
@@ -98,10 +97,9 @@ line {
 
 .palette label {
   position: relative;
-  display: grid;
-  grid-template-columns: 1fr;
-  place-items: center;
-  gap: 0;
+  display: flex;
+  align-items: center;
+  justify-content: center;
   width: 2.4rem;
   height: 2.4rem;
   margin: 0;

@@ -68,6 +68,12 @@ view Patches(layer: Layer, chosen: Paint) {
   }
 
   <div class="patches" class.round={@layout.shape == :round} role="group" aria-label={layer.title}>
+    <svg viewBox="{-span / 2.0} {-span / 2.0} {span} {span}" aria-hidden="true">
+      for index, thread in @layout.threads key index {
+        (from, to) = (thread.from.times(@unit), thread.to.times(@unit))
+        <line x1={from.x} y1={from.y} x2={to.x} y2={to.y}/>
+      }
+    </svg>
     for patch, center in @layout.centers key patch {
       units = if layer == :dip { Int(@design.dip[patch]) } else { Int(@design.picture[patch]) }
       is_marked = @marked.has(patch)
@@ -89,12 +95,6 @@ view Patches(layer: Layer, chosen: Paint) {
         if layer == :pools { <small>{layer.paint_at(@design, patch).symbol()}</small> }
       </button>
     }
-    <svg viewBox="{-span / 2.0} {-span / 2.0} {span} {span}" aria-hidden="true">
-      for index, thread in @layout.threads key index {
-        (from, to) = (thread.from.times(@unit), thread.to.times(@unit))
-        <line x1={from.x} y1={from.y} x2={to.x} y2={to.y}/>
-      }
-    </svg>
   </div>
 }
 

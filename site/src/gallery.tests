@@ -120,7 +120,7 @@ test "a save that makes no sense starts from the first film" {
 test "a double click on a film doesn't tap the bead that lies behind it" {
   tab = open_game()
   tab.click("Films")
-  tab.point_at("Sunrise, 0 stars", 45.0, 150.0)
+  tab.point_at("Sunrise, 0 stars", 45.0, 159.0)
   tab.double_click("Sunrise, 0 stars")
   expect tab.is_visible("Film 10 of 18")
   expect turns_taken(tab) == "0"

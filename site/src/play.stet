@@ -34,7 +34,9 @@ pub live list = if @is_original { originals } else { shelf.library.own_puzzles()
 pub live position = @list.find_where(it => it.id == @puzzle.id) else panic("it's listed")
 pub live next_puzzle: Puzzle? = @list.get(@position + 1)
 pub live stars = @effort.stars(@puzzle.par)
-pub live wand = Wand(@puzzle.dip().film)
+
+// Colors blend within a pool, so two pools that meet at a corner mustn't share a letter.
+pub live wand = Wand(@puzzle.design.tidied().film())
 
 // The outcome, once the picture has caught up with it.
 pub live ending = if @pose.seconds_since_end is none { Outcome.playing } else { @game.outcome() }

@@ -50,7 +50,8 @@ pub fn set_last_opened(puzzle: Puzzle) {
 
 pub fn kept_try(puzzle: Puzzle) -> Journal { resume(puzzle.dip(), @tries[puzzle.saved_as]) }
 
-// A film that joins the library may have a try already, from another tab or from before some damage.
+// A film that joins the library may have a try already, from another tab or from before some
+// damage.
 pub fn read_new_tries() {
   for film in shelf.library.own {
     puzzle = film.puzzle

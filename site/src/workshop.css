@@ -60,12 +60,12 @@ form {
   display: grid;
   flex: 1 14rem;
   grid-template-columns: minmax(0, 1fr) auto;
-  align-items: end;
   gap: 0.25rem 0.5rem;
   margin: 0;
 }
 
 form > * {
+  align-self: end;
   margin: 0;
 }
 
@@ -74,6 +74,8 @@ select {
 }
 
 form p {
+  position: static;
+  display: block;
   grid-column: 1 / -1;
   min-height: 1lh;
   color: #ffe9b0;
