@@ -1,6 +1,8 @@
 // A soap film, and how its liquid drains.
 import ./shape { Shape, Side, Spot }
 
+part slope
+
 // Thickness is held in whole units.
 pub type Thickness = Int where it >= 0
 
@@ -36,11 +38,6 @@ pub fn Film.below(self, from: Int, lowest: Side) -> Int? {
   patch = @patches[from]
   downhill = @shape.step(patch.spot, lowest)
   @patches.find_where(other => other.spot == downhill and other.pool == patch.pool)
-}
-
-// The patch below each patch, when a side is lowest.
-pub fn Film.slope(self, lowest: Side) -> List<Int?> {
-  List.filled_by(@patches.size, from => @below(from, lowest))
 }
 
 // The film after one turn's draining. All the patches pass their liquid at the same moment.
