@@ -37,7 +37,16 @@ pub fn Design.film(self) -> Film {
   Film { shape: @frame.shape, patches }
 }
 
-pub fn Design.game(self) -> Game { Game(@film(), @picture.map(goal => Thickness(goal))) }
+pub fn Design.game(self) -> Game {
+  claim result.film.shape == @frame.shape and result.target.size == @pools.size
+  claim every i, patch in result.film.patches {
+    patch.pool == @pools[i] and patch.thickness == @dip[i] and result.target[i] == @picture[i]
+  }
+
+  claim result.dipped == result.film and result.lowest == :a and result.turns == 0
+
+  Game(@film(), @picture.map(goal => Thickness(goal)))
+}
 
 // The pools that the threads mark off, numbered in the order of their first patches. A maker may
 // have used any letters, and may have given one to patches that don't touch.
@@ -68,17 +77,36 @@ pub fn Design.code(self) -> Text {
 }
 
 pub fn read_design(code: Str) -> Design? {
-  [name, pool_letters, dip_digits, picture_digits] = code.split('-').list() else return none
-  frame = try Frame.from_name(name)
-  if [pool_letters, dip_digits, picture_digits].any(part => part.size != frame.patch_count) {
-    return none
+  (name, some(layers)) = code.cut('-') else return none
+  (pools, some(numbers)) = layers.cut('-') else return none
+  (dip, some(picture)) = numbers.cut('-') else return none
+  read_layers(try Frame.from_name(name), pools, dip, picture)
+}
+
+fn read_layers(frame: Frame, pools: Str, dip: Str, picture: Str) -> Design? {
+  claim every design: Design {
+    if design.frame == frame
+        and spells(pools, design.pools, 'a')
+        and spells(dip, design.dip, '0')
+        and spells(picture, design.picture, '0') {
+      result == design
+    }
   }
 
+  count = frame.patch_count
+  if pools.size != count or dip.size != count or picture.size != count { return none }
   var design = Design(frame)
-  for patch in 0..frame.patch_count {
-    design.pools[patch] = try Pool.of(Int(pool_letters[patch]) - 'a')
-    design.dip[patch] = try Dipped.of(Int(dip_digits[patch]) - '0')
-    design.picture[patch] = try Goal.of(Int(picture_digits[patch]) - '0')
+  for patch in 0..count {
+    invariant design.frame == frame
+    invariant every i in 0..patch {
+      design.pools[i] == pools[i] - 'a'
+        and design.dip[i] == dip[i] - '0'
+        and design.picture[i] == picture[i] - '0'
+    }
+
+    design.pools[patch] = try Pool.of(Int(pools[patch]) - 'a')
+    design.dip[patch] = try Dipped.of(Int(dip[patch]) - '0')
+    design.picture[patch] = try Goal.of(Int(picture[patch]) - '0')
   }
 
   design
@@ -86,8 +114,26 @@ pub fn read_design(code: Str) -> Design? {
 
 // A character for each number, counting on from `zero`.
 fn spelled(numbers: [Int], zero: u8) -> Text {
+  require '0' <= zero <= 'a', numbers.all(number => 0 <= number < 25)
+  claim spells(result, numbers, zero)
+  claim not result.has('-')
+
   var text = ""
   for number in numbers { text.push(u8(Int(zero) + number)) }
 
   text
+}
+
+spec fn spells(text: Str, numbers: [Int], zero: u8) -> Bool {
+  text.size == numbers.size and every i, number in numbers { text[i] == zero + number }
+}
+
+pub proof fn code_reads_back(design: Design) {
+  claim read_design(design.code()) == design
+
+  spec pools = spelled(design.pools, 'a')
+  spec dip = spelled(design.dip, '0')
+  spec picture = spelled(design.picture, '0')
+  prove not design.frame.name.has('-') and Frame.from_name(design.frame.name) == design.frame
+  prove read_layers(design.frame, pools, dip, picture) == design
 }

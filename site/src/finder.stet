@@ -3,7 +3,7 @@
 import ./design { Design, Dipped }
 import ./film { outflow }
 import ./shape { Side }
-import ./verdict { Par, verdict_on }
+import ./verdict { Par, has_par, verdict_on }
 
 // The search gives up after this much work. Reaching a position is one unit of it.
 const most_work = 400_000
@@ -19,12 +19,24 @@ data Search {
 
 // The design with another dip, which has exactly that par. It may miss one that exists.
 pub fn find_dip(design: Design, par: Par) -> Design? {
+  claim if result is some(found) { is_answer(found, design, par) }
+
   runs_by_side = design.frame.shape.sides().map(side => runs_toward(design, side))
   var search = Search { design, par, runs_by_side }
   search.go_back(design.picture.map(goal => Int(goal)), none, par)
 }
 
+spec fn is_answer(found: Design, asked: Design, par: Int) -> Bool {
+  has_par(found.game(), par)
+    and found.frame == asked.frame
+    and found.pools == asked.pools
+    and found.picture == asked.picture
+}
+
 fn Search.go_back(edit self, units: [Int], next_side: Side?, turns: Int) -> Design? {
+  claim if result is some(found) { is_answer(found, @design, @par) }
+  claim @design == old @design and @par == old @par
+
   if turns == 0 { return @try_dip(units) }
   for side in @design.frame.shape.sides() {
     // A film is dipped with side A lowest, and each turn brings down another.

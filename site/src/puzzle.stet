@@ -5,7 +5,7 @@ import ./design { Design, Dipped, Goal, Pool }
 import ./frame { Frame }
 import ./game { Game }
 import ./levels { Level, levels }
-import ./verdict { Par, verdict_on }
+import ./verdict { Par, has_par, verdict_on }
 
 pub const longest_name = 24
 
@@ -25,15 +25,27 @@ pub type Puzzle {
   // What its stars and its try are kept under.
   pub readonly saved_as: Text,
 }
+  // Wherever it came from, it can be matched in its par, and in no fewer turns.
+  claim has_par(@design.game(), @par)
+  claim verdict_on(@design) == :par(@par) and @id == @design.id()
 
 // It's none unless the design has a par.
 pub fn make_puzzle(take name: Name, take design: Design) -> Puzzle? {
+  claim (result is not none) == (verdict_on(design) is :par(_))
+  claim if result is some(puzzle) {
+    puzzle.name == name and puzzle.design == design and puzzle.saved_as == puzzle.id
+  }
+
   :par(par) = verdict_on(design) else return none
   id = design.id()
   Puzzle { name, tip: "This film was made in the workshop.", design, par, id, saved_as: id }
 }
 
-pub fn Puzzle.dip(self) -> Game { @design.game() }
+pub fn Puzzle.dip(self) -> Game {
+  claim has_par(result, @par)
+
+  @design.game()
+}
 
 // The films that come with the game. Their stars were saved by name before there were ids.
 pub const originals: List<Puzzle> = levels.map(level => original(level))
