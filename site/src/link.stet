@@ -36,7 +36,6 @@ pub proof fn link_gives_the_same_film(puzzle: Puzzle) {
 proof fn contents_read_back(puzzle: Puzzle) {
   claim contents_of(fragment_for(puzzle)) == some((puzzle.name, puzzle.design))
 
-  codec.base64_round_trip(puzzle.name, codec.base64_url_safe)
   code_reads_back(puzzle.design)
   prove not codec.base64_with(puzzle.name, codec.base64_url_safe).has('.')
 }

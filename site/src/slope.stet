@@ -15,7 +15,6 @@ pub fn drain(units: [Thickness], slope: [Int?]) -> List<Thickness> {
 
   var after: List<Thickness> = units
   for from, below in slope {
-    invariant after.size == units.size
     invariant every i in 0..units.size {
       after[i]
         == units[i]
@@ -43,26 +42,6 @@ pub proof fn drains_alike(
   require film.drained(lowest) returns _, film.drained(lowest) == drained
   require has_units(film, units), has_slope(film, lowest, slope), drains_to(units, slope, after)
   claim has_units(drained, after)
-
-  prove every i in 0..units.size {
-    inflow(units, slope, i, units.size) == gained(film, lowest, i, units.size)
-  } by {
-    inflows_agree(film, lowest, units, slope, i, units.size)
-  }
-}
-
-proof fn inflows_agree(
-  film: Film,
-  lowest: Side,
-  units: [Thickness],
-  slope: [Int?],
-  index: Int,
-  count: Int,
-) {
-  require has_units(film, units), has_slope(film, lowest, slope), 0 <= count <= units.size
-  claim inflow(units, slope, index, count) == gained(film, lowest, index, count)
-
-  if count > 0 { inflows_agree(film, lowest, units, slope, index, count - 1) }
 }
 
 pub proof fn threads_fix_the_slope(film: Film, other: Film, lowest: Side, slope: [Int?]) {

@@ -55,7 +55,6 @@ fn Course.win_within(self, game: Game, turns: Int) -> List<Side>? {
     next = game.after(side) else continue
     units = next.film.thicknesses()
     proof turning_keeps_the_course(self, game, side)
-    prove describes(self, units, side, next)
     if @can_win(units, side, turns - 1) and @win_within(next, turns - 1) is some(rest) {
       proof played_from_the_front(game, [side] + rest)
       return [side] + rest
@@ -81,6 +80,7 @@ fn Course.can_win(self, units: [Thickness], lowest: Side, turns: Int) -> Bool {
 
   if units == @target { return true }
   for at, side in Side.all {
+    // No win begins with any of the sides that have been tried.
     invariant every tried: Side {
       if Int(tried) < at { is_dead_end(self, units, lowest, turns, tried) }
     }
@@ -105,13 +105,10 @@ pub proof fn first_turn_gets_nearer(game: Game, max_turns: Int, route: List<Side
 
   first_turn_was_taken(game, route)
 
-  first_turn_of_a_win(game, route)
   if game.after(route[0]) is some(next) {
-    prove wins(next, route[1..])
     any_win_is_found(next, max_turns, route[1..])
     if shortest_win(next, max_turns) is some(rest) {
       played_from_the_front(game, [route[0]] + rest)
-      prove wins(game, [route[0]] + rest)
     }
   }
 }
