@@ -9,9 +9,14 @@ import ./verdict { Par, has_par, verdict_on }
 
 pub const longest_name = 24
 
+// One character can carry any number of accents, and a link with a million would fill storage. The
+// longest emoji takes 35 bytes.
+const most_name_bytes = 100 * longest_name
+
 // Characters are counted as a reader would, so a flag is one. A text field can't hold a line break.
 pub type Name = Text
-  where unicode.trim(it) == it
+  where it.size <= most_name_bytes
+    and unicode.trim(it) == it
     and 1 <= unicode.grapheme_count(it) <= longest_name
     and not it.has('\n')
     and not it.has('\r')

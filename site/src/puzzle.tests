@@ -25,7 +25,7 @@ test "only a design that has a par makes a puzzle" {
 }
 
 test "a name has 1 to 24 characters, however many bytes they take" {
-  character = each("a", "ë", "e\u{308}", "🫧", "🇳🇴")
+  character = each("a", "ë", "e\u{308}", "🫧", "🇳🇴", "👩🏽‍❤️‍💋‍👨🏿")
   expect [0, 1, 24, 25].map(count => Name.of(character.repeat(count)) is not none)
     == [false, true, true, false]
 }
@@ -33,3 +33,5 @@ test "a name has 1 to 24 characters, however many bytes they take" {
 test "a name is one line, with no space around it" {
   expect Name.of(each(" a", "a\u{a0}", "\u{3000}", "a\nb", "a\rb")) is none
 }
+
+expect Name.of("e" + "\u{308}".repeat(100_000)) is none

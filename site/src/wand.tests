@@ -1,7 +1,9 @@
 import math { tau }
 import test_tabs { BrowserTab, css, wait }
+import ./helpers { sketched }
 import ./levels { levels }
-import ./model { Board }
+import ./making { draw, ending, save_as }
+import ./model { Board, board_of }
 import ./reading { text_at }
 import ./screen { choose_film, has_color, open_film, open_game, patch_color }
 
@@ -31,6 +33,26 @@ test "every film and its target are painted with their own colors and threads, a
       expect patch_color(tab, css("#target"), cell, board.pitch) == "{cell.goal}"
     }
   }
+}
+
+test "a saved film is painted with the thread and the colors that were drawn, and can be matched" {
+  set_time_limit(120s)
+  tab = open_game()
+  tab.click("Make a film")
+  draw(tab, "picture", "444 222 333")
+  draw(tab, "pools", "aaa aaa bbb")
+  save_as(tab, "Shelf")
+  wait(500ms)
+
+  board = board_of(sketched("444 222 333", pools: "aaa aaa bbb"))
+  expect_threads(tab, css("#film"), board)
+  expect_threads(tab, css("#target"), board)
+  for cell in board.cells {
+    expect patch_color(tab, css("#target"), cell, board.pitch) == "{cell.goal}"
+  }
+
+  tab.press("c")
+  expect ending(tab) == "Matched! ★★★ No turn wasted, and no hint."
 }
 
 // Looks at the middle of each border between two patches, and toward both of its ends, short of
