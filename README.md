@@ -1,6 +1,6 @@
 # Colors Before the Pop
 
-A puzzle on a 2D canvas. A soap film's color shows its thickness. Turn the wand so that the liquid drains into the pictured arrangement of gold, magenta and green, before any patch runs dry. There are 18 films, on square and round wands.
+A puzzle on a 2D canvas. A soap film's color shows its thickness. Turn the wand so that the liquid drains into the pictured arrangement of gold, magenta and green, before any patch runs dry. There are 18 films, on square and round wands, and a workshop in which to make and share your own.
 
     stet run --watch    # serves the page, and prints its address
     stet prove          # proves the claims
@@ -45,9 +45,10 @@ The game isn't meant to be playable by ear. A screen reader gets each patch's nu
 ### Drawing
 
 - Choose any of the five wands. Then divide its patches into pools, and set each patch's picture (2 to 4) and dip (1 to 9). A thread runs wherever two pools meet.
+- Each of those three layers has a wand of its own. Pick a letter or a number and press patches, or move with the arrow keys and type. Patches that share a letter but aren't joined are separate pools.
 - The first draft is 3 by 3, one pool, all 3s, and a new wand starts in the same way. "Edit a copy" makes the open film, as dipped, the draft.
-- The draft outlasts reloads. Of two tabs' drafts, the last changed is kept.
-- Undo takes back changes to the draft, including a new wand, a copy or a found dip.
+- The draft outlasts reloads. Of two tabs' drafts, the last changed is kept, and both tabs show it.
+- Undo takes back changes to the draft, including a new wand, a copy or a found dip. As in play, it goes back up to 1,000 steps. A reload, or a change in another tab, ends its history.
 
 Within a second of each change, the verdict is the first of these that applies:
 
@@ -56,15 +57,17 @@ Within a second of each change, the verdict is the first of these that applies:
 3. "There's no match within 6 turns."
 4. "Par 3.", which gives the fewest turns.
 
-"Find a dip" replaces the dip alone with one that has exactly the par that you pick, from 1 to 6, within 5 seconds. Otherwise it changes nothing, and says "No dip found for par 4." **It may miss a dip that exists.** It finds one for each of the 18 films' own threads, picture and par. A late result never overwrites a later change.
+"Find a dip" replaces the dip alone with one that has exactly the par that you pick, from 1 to 6, within 5 seconds. Otherwise it changes nothing, and says "No dip found for par 4." **It may miss a dip that exists.** It finds one for each of the 18 films' own threads, picture and par. The same threads, picture and par always give the same dip. A late result never overwrites a later change.
 
 ### Your films
 
 - Saving needs a par, and a name of 1 to 24 characters after trimming. Any text will do, even another film's name. The film opens, and joins "Your films" in the gallery, oldest first. It never changes afterward.
+- Characters are counted as a reader would, so a flag or an accented letter is one. A name can't hold a line break, or pile up accents past 2,400 bytes.
 - Your films play like the 18, with hints, stars, kept tries and "In progress". Their stars are totaled apart from the 54. "Next film" stays within each list, and the last offers the gallery.
 - Two films are the same if their wand, threads, dip and picture are, whatever their names. Saving or receiving one that's already here, even one of the 18, adds nothing. It opens that film, with its name, try and stars, and says "You already have this film."
 - With 100 of your films, the page and the gallery each still open within a second.
 - Tabs never lose each other's films. A damaged film or draft costs no other film, try or star. If storage is full, making, playing and copying links go on, with the same notice.
+- A damaged film is left out of the list. If it's saved or received again, it has its try and its stars back.
 
 ### Links
 
@@ -135,23 +138,38 @@ A try is saved as the list of its steps, under the key "try/" and the film's nam
 - Steps that end in a match, or that include one that play would have refused, give a fresh try. Any others are played in full.
 - That the page saves every step, reads back the right film's, and starts afresh at a dip after a match is only tested.
 
+**The workshop** (design.stet, verdict.stet, puzzle.stet, library.stet, link.stet)
+
+- Every film that can be played can be matched in its par, and in no fewer turns. That covers the 18, and those from the workshop, from storage and from links. No par is ever stored or sent: it's worked out from the film.
+- A film starts with the pools, the dip and the picture of its design. Where each wand's patches lie is only tested.
+- When the verdict gives a par, says that the dip matches, or says that there's no match within 6 turns, that's true. Which pool it marks, that pool's totals and the verdict's words are only tested.
+- The part of a link after its `#` is never refused, and reads back as exactly the same name, design and par. Its trip through the clipboard and the address is only tested.
+- Adding a film keeps every film that was there, with its name. It's refused just when a film with that id is there, even one of the 18. Your films stay in order of when they were saved. That two films share an id just when their wand, threads, dip and picture are the same is only tested. So is that adding one leaves the others' tries and stars alone.
+
+A saved film's key is "film/" and its id, which spells out its design. Its stars and its try are kept under that id, where the 18 use their names.
+
 ## What's checked at run time
 
-A level's target has to have as many patches as its film, which is checked each time that it's opened.
+- Each dip that "Find a dip" proposes is checked by the verdict. It's proved that one that's given out has exactly the par asked for, with the same wand, pools and picture. That it finds any is only tested.
+- The build checks that each of the 18 has the par that levels.stet gives it.
 
 ## What's only tested
 
-Many tests compare the game with model.tests, a plain version that shares only the levels with it.
+Many tests compare the game with model.tests, a plain version that shares only the levels and the wands' outlines with it.
 
 - **Levels and hints.** On each of the 18 films, the solver's route is as long as its par, and following the hints on the page wins in that par. On five small films, a hint's count of Undos agrees with the model's.
 - **Undo and Dip again.** Generated runs of turns, hints, Undos and dips agree with the model. On four films, so do the page's counts, warnings, buttons, endings, stars and words for screen readers, after each key of a long, partly random session, which has reloads and visits to another film.
 - **Saving.** Generated tries that are saved and resumed after each step agree with the model. On the page, tries and stars outlast reloads, other tabs, damage to another try, and storage that was full for a while. The last version's saves load. The gallery marks the films in progress, and no others.
+- **The workshop.** On generated drafts, the marked pool, the par, the ids and found dips agree with the model. A dip is found for each of the 18. On the page, each wand's numbers and threads are read back at 320 px, and it's painted by mouse, finger and keys. A search's result gives way to a stroke, an Undo, another tab or a later search.
+- **Your films and links.** Films, tries and stars outlast other tabs, a damaged film or draft, and storage that was full for a while. A hundred films are listed in order. A link opens in another browser, is shown if copying is refused, and is itself refused if it's cut short anywhere in its film or its name.
 - **Colors and threads.** On every film, after one turn, each patch's color and each border between patches is read back from both canvases. Liquid falls straight down the screen, and stops where the threads are laid out. Each picture in the gallery has its film's goals, as colors and as numbers. The numbers' size and contrast are read from the markup, and the gallery fits seven widths from 320 to 1280 px.
 - **Numbers.** Figures are read from the pixels, by lightness alone, and ink counts only at a contrast of 3 to 1. That covers patches of 1 to 10 units, targets, chips, a pop's zeros and a preview's "before→after". It's done on a few positions, with both shapes of wand, in a desktop's window. The beads' letters are read in the same way.
 - **Controls.** Drags, taps and a preview's arrows work on both shapes of wand. The buttons, keys, interrupted touches and saving work. With a mouse or a finger, neither a double press on a dialog nor a hold that a dialog interrupts takes a turn.
 - **Layout.** In 30 windows from 320 by 256 to 1280 by 800, the whole wand fits and leaves room for a finger to scroll. A phone that's held sideways shows the wand, the target and the turns together.
 
-The hint's speed was measured by hand, in Chromium: the slowest position that a search of all the films found, on Rose, took half a second. A slow phone may take longer. The animations were checked by eye. Nobody has listened to the sounds.
+Speeds were measured by hand, in Chromium on a desktop, and no test times them. On the largest wands, a hint or a verdict took under 0.1 s, and the slowest search for a dip took 0.8 s. With 100 films of par 6 on the larger round wand, the page opened in about 0.6 s and the gallery in 0.4 s. A slow phone may take longer. That a search stops after 4.5 s, and runs on the page if its worker can't be loaded, was also checked by hand.
+
+The animations were checked by eye. Nobody has listened to the sounds.
 
 ## The code
 
@@ -159,10 +177,11 @@ It's all in site/src.
 
 | Part | Files |
 |-|-|
-| Rules | shape, film, game, solver, advice, progress, attempt, journal, levels, sketch |
+| Rules | shape, film, slope, game, solver, advice, progress, attempt, journal, levels, sketch |
+| The workshop's rules | frame, design, paint, verdict, finder, puzzle, library, link |
 | Geometry, color and motion | point, layout, grip, pose, spectrum, shimmer, words |
 | Painting | brush, wand, marks, preview, effects, scene |
-| State | play, saved, sounds |
-| Views | app, stage, target, panel, controls, turn_buttons, gallery, help, popup, stars, keys |
+| State | play, saved, shelf, draft, sounds |
+| Views | app, stage, target, panel, controls, turn_buttons, gallery, help, popup, stars, keys, workshop, easel, sharing |
 
-It uses Stet's look, icons, dialog, shortcuts and extra/undo. It leaves out widgets/tooltips, since a turn's preview is drawn on the film itself, where a tooltip would cover it.
+It uses Stet's look, icons, dialog, shortcuts, toasts and extra/undo. It leaves out widgets/tooltips, since a turn's preview is drawn on the film itself, where a tooltip would cover it. The workshop leaves out widgets/tabs, so that its three layers show together, and widgets/list_keys, which moves along one line where a wand needs two.
