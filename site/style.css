@@ -51,7 +51,6 @@ main {
     "stage target" minmax(11rem, 1fr)
     "stage counts" auto
     "stage key" auto
-    "stage copies" auto
     "stage advice" auto
     "turns tools" minmax(4rem, auto)
     / minmax(0, 1fr) minmax(18rem, 31%);
@@ -112,13 +111,22 @@ canvas {
 
 .copies {
   display: flex;
-  grid-area: copies;
+  grid-column: 1 / -1;
   gap: 0.4rem;
 }
 
 .copies button {
-  flex: 1;
-  border-color: var(--edge);
+  flex: auto;
+}
+
+/* A wide stage has a corner to spare, and a row of their own would shrink the wand and the target. */
+@media (width >= 64rem) and (height >= 34rem) {
+  .copies {
+    z-index: 1;
+    grid-area: stage;
+    place-self: start end;
+    margin: 0.5rem;
+  }
 }
 
 /* A maker's name for a film can be any text. */
@@ -182,7 +190,6 @@ dialog h2 {
       "advice advice" auto
       "counts counts" auto
       "key key" auto
-      "copies copies" auto
       / minmax(0, 1fr) 9rem;
     align-content: start;
     gap: 0.6rem;
@@ -197,7 +204,6 @@ dialog h2 {
       "stage turns turns" minmax(3.75rem, auto)
       "advice tools tools" auto
       "counts key key" auto
-      "copies copies copies" auto
       / minmax(0, 1fr) minmax(9rem, 25%) minmax(9rem, 25%);
   }
 
