@@ -69,6 +69,14 @@ Within a second of each change, the verdict is the first of these that applies:
 - Tabs never lose each other's films. A damaged film or draft costs no other film, try or star. If storage is full, making, playing and copying links go on, with the same notice.
 - A damaged film is left out of the list. If it's saved or received again, it has its try and its stars back.
 
+### Removing a film
+
+- While one of your films is open, "Remove film" asks "Remove “Mine”?", by mouse, finger or keyboard from 320 px wide. The 18 don't offer it. Keep, or closing the question, changes nothing, and a double click on "Remove film" never answers it.
+- Remove says "Film removed." The others keep their order, and their numbers close up. The next of your films opens, or the one before if it was the last, or Sunset if it was the only one. The draft stays as it is.
+- Other tabs drop the film too. One that has it open moves on in the same way, and closes any question about it. All of this works while storage is full.
+- Links that were sent still work. Saving the film again, or opening its link, adds it at the end, under the name that it comes with this time, and without "You already have this film."
+- **A removed film's stars and try are kept,** since no star is ever lost. They're left out of the gallery and its totals, and come back with the film.
+
 ### Links
 
 - "Copy link" gives a link to the open film, or shows it if the browser refuses to copy. It holds the film and its name, but no route, try or stars, and needs no server beyond the page's.
@@ -83,6 +91,8 @@ Within a second of each change, the verdict is the first of these that applies:
 - Every film that you can play, wherever it came from, can be matched in its par, and in no fewer turns.
 - A link gives your friend exactly your film.
 - Making or receiving a film never changes another film, its try or its stars.
+- A film that you've removed stays out of your gallery, in every tab, until you save it again or open its link.
+- Only the film that the question named is removed.
 
 ## The rules
 
