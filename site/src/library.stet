@@ -43,6 +43,38 @@ pub fn Library.add(edit self, take film: OwnFilm) -> Bool {
   true
 }
 
+// Takes out one of the player's own films, if it's here.
+pub fn Library.remove(edit self, id: Str) {
+  claim @own == (old @own).filter(film => film.puzzle.id != id)
+
+  // It's gone, and no other film is lost with it.
+  claim every film in @own { film.puzzle.id != id }
+  claim every other in old @own { other.puzzle.id == id or @own.has(other) }
+
+  @own.retain(film => film.puzzle.id != id)
+}
+
+// The film to open when one of the player's own is removed: the next, or else the one before, or
+// else the first of the 18.
+pub fn Library.in_place_of(self, id: Str) -> Puzzle {
+  claim every place, film in @own {
+    if film.puzzle.id == id {
+      if place + 1 < @own.size {
+        result == @own[place + 1].puzzle
+      } else {
+        result == if place > 0 { @own[place - 1].puzzle } else { originals[0] }
+      }
+    }
+  }
+
+  // It's a film that will still be there.
+  claim result.id != id and @has(result.id)
+
+  place = @own.find_where(film => film.puzzle.id == id) else panic("it's one of the player's own")
+  if @own.size == 1 { return originals[0] }
+  @own[if place == @own.size - 1 { place - 1 } else { place + 1 }].puzzle
+}
+
 // When a new film counts as saved. It's after all the others, even if the clock has been set back.
 pub fn Library.time_for_new_film(self, now: Moment) -> Moment {
   claim every film in @own { film.saved_at <= result }
