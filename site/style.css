@@ -119,18 +119,28 @@ canvas {
   flex: auto;
 }
 
-/* A wide stage has a corner to spare, and a row of their own would shrink the wand and the target. */
+.remove {
+  grid-column: 1 / -1;
+}
+
+/* A wide stage has corners to spare, and a row of their own would shrink the wand and the target. */
 @media (width >= 64rem) and (height >= 34rem) {
-  .copies {
+  .copies,
+  .remove {
     z-index: 1;
     grid-area: stage;
     place-self: start end;
     margin: 0.5rem;
   }
+
+  .remove {
+    place-self: end start;
+  }
 }
 
 /* A maker's name for a film can be any text. */
-.name {
+.name,
+.confirm h2 {
   max-width: 100%;
   overflow: clip;
   overflow-wrap: anywhere;
@@ -160,6 +170,15 @@ dialog {
 dialog:has(.verdict) {
   width: min(52rem, 100vw - 1.5rem);
   scroll-padding-block: 4.5rem;
+}
+
+/* Until it's asked, it takes no row of the page. */
+.question {
+  display: contents;
+}
+
+dialog.confirm {
+  width: min(26rem, 100vw - 1.5rem);
 }
 
 dialog header {

@@ -10,6 +10,7 @@ import ./help { Help }
 import ./keys { commands_for }
 import ./panel { Advice, ColorKey, Counts, LevelHeading }
 import ./play
+import ./removal { Question }
 import ./saved { TrySlots }
 import ./sharing { BrowserCopier, Copier, LinkToCopy, link_to_open_film, open_linked_film }
 import ./shelf { FilmSlots }
@@ -86,6 +87,11 @@ view Page() {
         </button>
         <button class="ghost" on.click={copy_link()}><Icon name={icons.link}/>"Copy link"</button>
       </div>
+      if not play.is_original {
+        <button class="ghost remove" on.click={removal.ask()}>
+          <Icon name={icons.trash_2}/>"Remove film"
+        </button>
+      }
     </main>
     if @open_popup == :gallery { <Gallery on.close={@open_popup = :nothing}/> }
     if @open_popup == :help { <Help on.close={@open_popup = :nothing}/> }
@@ -93,6 +99,7 @@ view Page() {
     if @open_popup is :link(link) {
       <LinkToCopy link={link} on.close={@open_popup = :nothing}/>
     }
+    <Question/>
     <ToastList/>
   </div>
 }

@@ -1,6 +1,7 @@
 // A dialog lies over the wand, so nothing that's done to a dialog should turn it.
 import math { tau }
 import test_tabs { BrowserTab, css, role, wait }
+import ./making { film_open, make_film, open_slow_game }
 import ./screen { choose_film, open_film, place_on, turns_taken }
 
 with test_tabs
@@ -119,4 +120,63 @@ test "any dialog takes the wand out of the hand that holds it, which can then ta
   if is_dragging { hand.drag_to(tab, bottom) }
   hand.lift(tab)
   expect tab.name_of(css("#film")).contains("side B lowest")
+}
+
+fn middle_of(tab: BrowserTab, target: Str) -> (F64, F64) {
+  box = tab.bounding_box(target)
+  (box.x + box.width / 2.0, box.y + box.height / 2.0)
+}
+
+test "the question takes the wand out of the hand, and a double press on it never grabs it" {
+  set_time_limit(5m)
+  hand = each(Hand.mouse, Hand.finger)
+  tab = open_slow_game()
+  make_film(tab, "Mine", "444 243 222")
+  wait(600ms)
+  hand.put_down(tab, bead_in_window(tab, 1, 4))
+  tab.press_in("Remove film", "enter")
+  tab.press("escape")
+  hand.lift(tab)
+  expect film_open(tab) == "Mine A 0"
+
+  // Keep lies over side B.
+  for (pause, shown) in [(200ms, "Mine A 0"), (600ms, "Mine B 1")] {
+    tab.press_in("Remove film", "enter")
+    wait(600ms)
+    place = middle_of(tab, "Keep")
+    hand.tap(tab, place)
+    wait(pause)
+    hand.put_down(tab, place)
+    hand.drag_to(tab, bead_in_window(tab, 0, 4))
+    hand.lift(tab)
+    expect film_open(tab) == shown
+  }
+}
+
+test "a double press on Remove film doesn't answer, even where Remove appears under it" {
+  set_time_limit(5m)
+  hand = each(Hand.mouse, Hand.finger)
+  tab = open_slow_game()
+  make_film(tab, "W".repeat(24), "444 243 222")
+  tab.resize(320, 256)
+  tab.scroll_by(css(".heading"), 0.0, 2000.0)
+  wait(600ms)
+  button = tab.bounding_box("Remove film")
+  place = (button.x + 233.0, button.y + 3.0)
+
+  // The browser counts a mouse's clicks, and only `double_click` has it count to two.
+  if hand == :mouse {
+    tab.point_at("Remove film", 233.0, 3.0)
+    tab.double_click("Remove film")
+  } else {
+    tab.finger_down("Remove film", 233.0, 3.0)
+    tab.finger_up()
+    wait(200ms)
+    hand.tap(tab, place)
+  }
+
+  expect tab.is_visible("Keep") and not tab.is_visible("Film removed.")
+  wait(600ms)
+  hand.tap(tab, place)
+  expect tab.is_visible("Film removed.")
 }

@@ -4,6 +4,7 @@ import json { Json }
 import storage
 import ./design { read_design }
 import ./library { Library, OwnFilm }
+import ./play
 import ./puzzle { Name, Puzzle, make_puzzle }
 import ./saved
 
@@ -13,7 +14,7 @@ const prefix = "film/"
 data Label { name: Name, saved_at: Moment }
 Label is Json
 
-// It only grows, so a film that's open is always listed.
+// Only `drop` takes a film out, and it moves on first, so a film that's open is always listed.
 pub var library = with_stored_films(Library())
 
 // The films that `FilmSlots` has yet to save.
@@ -33,6 +34,18 @@ pub fn add(puzzle: Puzzle) -> Bool {
   }
 
   is_new
+}
+
+// Its stars and its try are kept, in case it comes back. Deleting a key needs no room.
+pub fn remove(puzzle: Puzzle) {
+  _ = Storage.set(:local, "{prefix}{puzzle.id}", none)
+  drop(puzzle.id)
+}
+
+fn drop(id: Str) {
+  if play.puzzle.id == id { play.choose(@library.in_place_of(id)) }
+  @library.remove(id)
+  @unsaved.retain(film => film.puzzle.id != id)
 }
 
 fn take_in() {

@@ -1,0 +1,134 @@
+import test_tabs { BrowserTab, css, role, wait }
+import ./making { draft_shown, film_open, make_film, open_slow_game }
+import ./screen { choose_film, turn }
+
+with test_tabs
+
+const question = "Remove “Two”?"
+const removed = "Film removed."
+const all_three: List<Text> = ["1. One", "2. Two", "3. Three"]
+
+fn open_with_three_films() -> BrowserTab {
+  tab = open_slow_game()
+  make_film(tab, "One", "444 243 222")
+  make_film(tab, "Two", "222 344 343")
+  make_film(tab, "Three", "444 333 222")
+  tab
+}
+
+fn listed(tab: BrowserTab) -> List<Text> {
+  tab.click("Films")
+  names = tab.texts(css("#own .name"))
+  tab.click("Close")
+  names
+}
+
+// A press on the question just after it opens would be half of a double click.
+fn open_question(tab: BrowserTab) {
+  tab.click("Remove film")
+  wait(600ms)
+}
+
+fn remove_film(tab: BrowserTab, name: Str) {
+  choose_film(tab, name)
+  open_question(tab)
+  tab.click("Remove")
+}
+
+fn is_asking(tab: BrowserTab) -> Bool { tab.count(css("dialog.confirm")) > 0 }
+
+test "only your films offer Remove film, and Keep, Escape or a double click removes nothing" {
+  set_time_limit(5m)
+  tab = open_with_three_films()
+  choose_film(tab, "Sash")
+  expect not tab.is_visible("Remove film")
+  choose_film(tab, "Two")
+  for is_escaped in [false, true] {
+    open_question(tab)
+    expect is_asking(tab) and tab.is_visible(question)
+    if is_escaped { tab.press("escape") } else { tab.click("Keep") }
+    expect not is_asking(tab) and film_open(tab) == "Two A 0" and listed(tab) == all_three
+  }
+
+  tab.double_click("Remove film")
+  expect tab.is_visible(question) and not tab.is_visible(removed)
+  tab.reload()
+  expect listed(tab) == all_three
+}
+
+test "removing a film opens the next with its try, and the numbers close up" {
+  set_time_limit(5m)
+  tab = open_with_three_films()
+  turn(tab, "B")
+  remove_film(tab, "Two")
+  expect tab.is_visible(removed)
+  for _ in 0..2 {
+    expect film_open(tab) == "Three B 1" and tab.is_visible("Your film 2 of 2")
+    expect listed(tab) == ["1. One", "2. Three"]
+    tab.reload()
+  }
+}
+
+test "removing the last film opens the one before, or Sunset, and leaves the draft" {
+  set_time_limit(5m)
+  tab = open_with_three_films()
+  for opened in ["Two", "One", "Sunset"] {
+    open_question(tab)
+    tab.click("Remove")
+    expect film_open(tab) == "{opened} A 0"
+  }
+
+  tab.reload()
+  expect film_open(tab) == "Sunset A 0"
+  tab.click("Films")
+  expect tab.count(css(".films button")) == 18
+  expect tab.is_visible("There are none yet. Make a film, or open a friend's link.")
+  tab.click("Close")
+  tab.click("Make a film")
+  expect draft_shown(tab) == "aaaaaaaaa 333333333 444333222"
+}
+
+test "a film can be removed while storage is full" {
+  set_time_limit(5m)
+  tab = open_with_three_films()
+  tab.set_storage_full(true)
+  remove_film(tab, "One")
+  expect tab.is_visible(removed) and film_open(tab) == "Two A 0"
+  tab.reload()
+  expect listed(tab) == ["1. Two", "2. Three"]
+}
+
+test "a removed film that had no room isn't saved once there's room" {
+  set_time_limit(5m)
+  tab = open_slow_game()
+  tab.set_storage_full(true)
+  make_film(tab, "One", "444 243 222")
+  remove_film(tab, "One")
+  tab.set_storage_full(false)
+  tab.press("c")
+  tab.reload()
+  expect film_open(tab) == "Sunset C 1" and listed(tab).is_empty()
+}
+
+test "a film with the longest name can be removed at 320 px, by finger or by keys" {
+  set_time_limit(5m)
+  tab = open_slow_game()
+  make_film(tab, "W".repeat(24), "444 243 222")
+  tab.resize(320, 568)
+  expect not tab.overflows_horizontally(css("html, .remove"))
+  uses_keys = each(false, true)
+  if uses_keys { tab.press_in("Remove film", "enter") } else { tab.tap("Remove film") }
+  wait(600ms)
+  expect not tab.overflows_horizontally(css("html, dialog, dialog h2"))
+  if uses_keys {
+    expect tab.is_focused("Keep")
+    tab.press("tab")
+    tab.press("enter")
+  } else {
+    tab.tap("Remove")
+  }
+
+  // The button that had the focus has gone, but the keys still play.
+  tab.press("b")
+  expect tab.is_visible(removed) and film_open(tab) == "Sunset B 1"
+}
