@@ -14,9 +14,15 @@ pub action ask() {
   play.let_go()
   question = "Remove “{named.name}”?"
   if await dialog.confirm(question, accept: "Remove", decline: "Keep", is_destructive: true) {
-    shelf.remove(named)
-    toasts.show("Film removed.", kind: :success)
+    if shelf.remove(named) { toasts.show("Film removed.", kind: :success) }
   }
+}
+
+// The question is about the film that was open when it was asked.
+task withdraw_question {
+  restart on play.puzzle
+
+  ask.stop()
 }
 
 pub view Question() {

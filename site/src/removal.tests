@@ -7,6 +7,9 @@ with test_tabs
 const question = "Remove “Two”?"
 const removed = "Film removed."
 const all_three: List<Text> = ["1. One", "2. Two", "3. Three"]
+const id_of_one = "square3-aaaaaaaaa-333333333-444243222"
+const id_of_two = "square3-aaaaaaaaa-333333333-222344343"
+const id_of_three = "square3-aaaaaaaaa-333333333-444333222"
 
 fn open_with_three_films() -> BrowserTab {
   tab = open_slow_game()
@@ -131,4 +134,65 @@ test "a film with the longest name can be removed at 320 px, by finger or by key
   // The button that had the focus has gone, but the keys still play.
   tab.press("b")
   expect tab.is_visible(removed) and film_open(tab) == "Sunset B 1"
+}
+
+test "another tab that has the film open moves on, and closes its question" {
+  set_time_limit(5m)
+  first = open_with_three_films()
+  choose_film(first, "Two")
+  second = open_slow_game()
+  open_question(second)
+  expect second.is_visible(question)
+  remove_film(first, "Two")
+  for tab in [first, second] { expect film_open(tab) == "Three A 0" and not is_asking(tab) }
+  turn(second, "B")
+  for tab in [first, second] {
+    tab.reload()
+    expect listed(tab) == ["1. One", "2. Three"]
+  }
+}
+
+test "two tabs that are asking about different films each remove their own" {
+  set_time_limit(5m)
+  first = open_with_three_films()
+  second = open_slow_game()
+  choose_film(second, "Two")
+  open_question(second)
+  remove_film(first, "One")
+  expect second.is_visible(question) and second.is_visible("Your film 1 of 2")
+  second.click("Remove")
+  for tab in [first, second] {
+    expect film_open(tab) == "Three A 0" and listed(tab) == ["1. Three"]
+  }
+}
+
+test "a tab that slept moves on past every removed film, to the try that was kept meanwhile" {
+  set_time_limit(5m)
+  tab = open_with_three_films()
+  choose_film(tab, "One")
+  open_question(tab)
+  tab.hide()
+  tab.store(:local, "try/{id_of_three}", `[{"turn":"b"}]`, is_heard: false)
+  for id in [id_of_one, id_of_two] { tab.store(:local, "film/{id}", none, is_heard: false) }
+  tab.show()
+  wait(10ms)
+  expect film_open(tab) == "Three B 1" and not is_asking(tab) and listed(tab) == ["1. Three"]
+}
+
+test "an answer that comes before news of another tab's removal removes nothing else" {
+  set_time_limit(5m)
+  tab = open_with_three_films()
+  choose_film(tab, "Two")
+  open_question(tab)
+  is_saved_again = each(false, true)
+  label = `{"name":"Second","saved_at":"2030-01-01T00:00:00.000Z"}`
+  tab.store(:local, "film/{id_of_two}", if is_saved_again { label } else { none }, is_heard: false)
+  tab.click("Remove")
+  expect not tab.is_visible(removed)
+  expect film_open(tab) == if is_saved_again { "Second A 0" } else { "Three A 0" }
+  for _ in 0..2 {
+    expect listed(tab).join(" ")
+      == "1. One 2. Three{if is_saved_again { " 3. Second" } else { "" }}"
+    tab.reload()
+  }
 }

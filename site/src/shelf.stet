@@ -36,10 +36,16 @@ pub fn add(puzzle: Puzzle) -> Bool {
   is_new
 }
 
-// Its stars and its try are kept, in case it comes back. Deleting a key needs no room.
-pub fn remove(puzzle: Puzzle) {
+// Its stars and its try are kept, in case it comes back. Returns false if another tab has already
+// removed it, even if that has since been saved again by another name.
+pub fn remove(puzzle: Puzzle) -> Bool {
+  take_in()
+  if @library.find(puzzle.id) != puzzle { return false }
+
+  // Deleting a key needs no room.
   _ = Storage.set(:local, "{prefix}{puzzle.id}", none)
   drop(puzzle.id)
+  true
 }
 
 fn drop(id: Str) {
@@ -49,14 +55,28 @@ fn drop(id: Str) {
 }
 
 fn take_in() {
+  @unsaved.retain(film => stored_label(film.puzzle.id) is none)
   @library = with_stored_films(@library)
   saved.read_new_tries()
+  for puzzle in @library.own_puzzles() {
+    if was_removed(puzzle.id) { drop(puzzle.id) }
+  }
+
+  play.take_listed_name()
+}
+
+// A damaged film still has its key, and one that had no room never had one.
+fn was_removed(id: Str) -> Bool {
+  Storage.get(:local, "{prefix}{id}") is none and not @unsaved.any(film => film.puzzle.id == id)
 }
 
 // A tab that's frozen, or in the back/forward cache, doesn't hear of other tabs' saves.
 task catch_up {
   loop {
     await Window.wait_for(["visibilitychange"])
+
+    // The tries catch up first, since moving on from a removed film opens one of them.
+    await sleep(1ms)
     take_in()
   }
 }
@@ -64,14 +84,21 @@ task catch_up {
 fn with_stored_films(take known: Library) -> Library {
   for key in Storage.keys(:local) {
     id = key.strip_prefix(prefix) else continue
-    if known.find(id) is none and stored_film(id) is some(film) { _ = known.add(film) }
+    label = stored_label(id) else continue
+    if known.own.any(film => film.puzzle.id == id and label_of(film) == label) { continue }
+    film = labeled_film(id, label) else continue
+
+    // One that's known by another label was removed and saved again, unheard.
+    known.remove(id)
+    _ = known.add(film)
   }
 
   known
 }
 
-fn stored_film(id: Str) -> OwnFilm? {
-  label = try stored_label(id)
+fn label_of(film: OwnFilm) -> Label { Label { name: film.puzzle.name, saved_at: film.saved_at } }
+
+fn labeled_film(id: Str, label: Label) -> OwnFilm? {
   puzzle = try make_puzzle(label.name, try read_design(id))
   if puzzle.id == id { OwnFilm { puzzle, saved_at: label.saved_at } } else { none }
 }
@@ -93,10 +120,7 @@ view FilmSlot(film: OwnFilm) {
     restart on saved.tries
 
     id = film.puzzle.id
-    if stored_label(id) is none {
-      @slot.set(Label { name: film.puzzle.name, saved_at: film.saved_at })
-    }
-
+    if stored_label(id) is none { @slot.set(label_of(film)) }
     if stored_label(id) is not none { @unsaved.retain(other => other.puzzle.id != id) }
   }
 }
