@@ -1,5 +1,5 @@
 // Helpers for page tests, which use the workshop as a maker would.
-import test_tabs { BrowserTab, css, wait }
+import test_tabs { BrowserTab, css, open_blank_tab, wait }
 import ./screen { open_game, turns_taken }
 
 // These tests seldom look at the wand, and its frames take most of a test's time.
@@ -82,4 +82,19 @@ pub fn own_film(index: Int) -> Text { css("#own button:nth-of-type({index + 1})"
 pub fn ending(tab: BrowserTab) -> Text {
   wait(6s)
   tab.texts(css(".ending p")).join("")
+}
+
+// The link, from its path on.
+pub fn copy_link(tab: BrowserTab) -> Text {
+  tab.click("Copy link")
+  link = tab.copied() else panic("a link was copied")
+  expect link.starts_with("http") and tab.is_visible("Link copied.")
+  "/{link.cut_last('/').1 else ""}"
+}
+
+pub fn open_as_friend(link: Str) -> BrowserTab {
+  tab = open_blank_tab(browser: "friend")
+  tab.visit(link)
+  tab.set_frame_rate(1)
+  tab
 }

@@ -1,11 +1,14 @@
 import test_tabs { BrowserTab, css, role, wait }
-import ./making { draft_shown, film_open, make_film, open_slow_game }
+import ./making {
+  copy_link, draft_shown, film_open, make_film, open_as_friend, open_slow_game, own_films,
+}
 import ./screen { choose_film, turn }
 
 with test_tabs
 
 const question = "Remove “Two”?"
 const removed = "Film removed."
+const already_here = "You already have this film."
 const all_three: List<Text> = ["1. One", "2. Two", "3. Three"]
 const id_of_one = "square3-aaaaaaaaa-333333333-444243222"
 const id_of_two = "square3-aaaaaaaaa-333333333-222344343"
@@ -195,4 +198,62 @@ test "an answer that comes before news of another tab's removal removes nothing 
       == "1. One 2. Three{if is_saved_again { " 3. Second" } else { "" }}"
     tab.reload()
   }
+}
+
+test "a removed film's link still works, and it comes back last, by the name that it comes with" {
+  set_time_limit(5m)
+  tab = open_with_three_films()
+  choose_film(tab, "One")
+  link = copy_link(tab)
+  remove_film(tab, "One")
+  friend = open_as_friend(link)
+  expect film_open(friend) == "One A 0" and friend.texts(css(".counts dd"))[2] == "3"
+  friend.close()
+  tab.visit(link)
+  expect film_open(tab) == "One A 0" and not tab.is_visible(already_here)
+  expect listed(tab) == ["1. Two", "2. Three", "3. One"]
+  remove_film(tab, "Two")
+  make_film(tab, "Second", "222 344 343")
+  expect not tab.is_visible(already_here)
+  for _ in 0..2 {
+    expect listed(tab) == ["1. Three", "2. One", "3. Second"]
+    tab.reload()
+  }
+
+  // A link closes the question, as it does any dialog, even if it's to the same film.
+  choose_film(tab, "One")
+  open_question(tab)
+  tab.visit(link)
+  expect tab.is_visible(already_here) and not is_asking(tab)
+}
+
+test "a removed film's stars aren't counted, but come back with it, as does its try" {
+  set_time_limit(5m)
+  tab = open_with_three_films()
+  choose_film(tab, "One")
+  turn(tab, "CDB")
+  tab.click("Undo")
+  remove_film(tab, "One")
+  tab.reload()
+  tab.click("Films")
+  expect tab.is_visible("Your films have 0 of 6 stars.")
+  tab.click("Close")
+  make_film(tab, "Again", "444 243 222")
+  expect film_open(tab) == "Again D 3" and own_films(tab)[2] == "Again, 3 stars, in progress"
+}
+
+test "a tab that removed a film doesn't undo what another tab has played on it since" {
+  set_time_limit(5m)
+  tab = open_slow_game()
+  make_film(tab, "One", "444 243 222")
+  label = tab.stored(:local, "film/{id_of_one}")
+  turn(tab, "C")
+  remove_film(tab, "One")
+  tab.hide()
+  tab.store(:local, "film/{id_of_one}", label, is_heard: false)
+  tab.store(:local, "try/{id_of_one}", `[{"turn":"c"},{"turn":"d"}]`, is_heard: false)
+  tab.show()
+  wait(10ms)
+  choose_film(tab, "One")
+  expect film_open(tab) == "One D 2"
 }

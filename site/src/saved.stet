@@ -12,7 +12,8 @@ live muted = storage.slot("muted", false)
 // The stars that this tab has won since it was loaded.
 var won = Progress {}
 
-// The steps of each film's try, by its `saved_as`. `TrySlots` keeps these and storage in step.
+// The steps of each film's try, by its `saved_as`. `TrySlots` keeps these and storage in step, even
+// for a film that has been removed, since it may come back.
 pub var tries = Map.of(shelf.library.puzzles(), puzzle => (puzzle.saved_as, stored_steps(puzzle)))
 
 pub live is_muted = @muted.value
@@ -65,23 +66,23 @@ pub fn keep_try(puzzle: Puzzle, journal: Journal) {
 }
 
 // Each try has a key of its own, so neither another tab's save nor damage to one can cost another.
-fn key_of(puzzle: Puzzle) -> Text { "try/{puzzle.saved_as}" }
+fn key_of(saved_as: Str) -> Text { "try/{saved_as}" }
 
 // The first film is opened before any view is drawn, so it can't wait for its slot.
 fn stored_steps(puzzle: Puzzle) -> List<Step> {
-  text = Storage.get(:local, key_of(puzzle)) else return []
+  text = Storage.get(:local, key_of(puzzle.saved_as)) else return []
   json.try_decode<List<Step>>(text) else []
 }
 
 // This draws nothing. A view is the only way to have a slot for each item of a list.
 pub view TrySlots() {
-  for puzzle in shelf.library.puzzles() key puzzle.saved_as { <TrySlot puzzle={puzzle}/> }
+  for saved_as in @tries.keys() { <TrySlot saved_as={saved_as}/> }
 }
 
-view TrySlot(puzzle: Puzzle) {
-  live slot = storage.slot(key_of(puzzle), List<Step>(), on.outside_change: take_in())
+view TrySlot(saved_as: Str) {
+  live slot = storage.slot(key_of(saved_as), List<Step>(), on.outside_change: take_in())
 
-  fn take_in() { @tries[puzzle.saved_as] = @slot.value }
+  fn take_in() { @tries[saved_as] = @slot.value }
 
   // A tab that's frozen, or in the back/forward cache, doesn't hear of other tabs' saves.
   task catch_up {
@@ -94,8 +95,8 @@ view TrySlot(puzzle: Puzzle) {
   task save {
     restart on @tries
 
-    if @tries[puzzle.saved_as] != @slot.value {
-      @slot.set(@tries[puzzle.saved_as])
+    if @tries[saved_as] != @slot.value {
+      @slot.set(@tries[saved_as])
     } else if @slot.has_failed {
       // There may be room by now. Unlike `set`, this won't erase another tab's later change.
       @slot.change(_ => {})

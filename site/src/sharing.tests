@@ -1,6 +1,7 @@
 import test_tabs { BrowserTab, css, open_blank_tab, role }
 import ./making {
-  ending, film_open, make_film, open_slow_game, own_films, save_as, search_for, verdict_shown,
+  copy_link, ending, film_open, make_film, open_as_friend, open_slow_game, own_films, save_as,
+  search_for, verdict_shown,
 }
 import ./screen { choose_film, turn }
 
@@ -9,21 +10,6 @@ with test_tabs
 const odd_name = "<b>Zoë</b> & 50% #1?"
 const refusal = "This link doesn't hold a film that can be played."
 const link_to_mine = "/#TWluZQ.square3-aaaaaaaaa-333333333-444243222"
-
-// The link, from its path on.
-fn copy_link(tab: BrowserTab) -> Text {
-  tab.click("Copy link")
-  link = tab.copied() else panic("a link was copied")
-  expect link.starts_with("http") and tab.is_visible("Link copied.")
-  "/{link.cut_last('/').1 else ""}"
-}
-
-fn open_as_friend(link: Str) -> BrowserTab {
-  tab = open_blank_tab(browser: "friend")
-  tab.visit(link)
-  tab.set_frame_rate(1)
-  tab
-}
 
 test "a link gives a friend the film and its name, but nothing of the try" {
   set_time_limit(5m)
