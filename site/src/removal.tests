@@ -1,4 +1,4 @@
-import test_tabs { BrowserTab, css, role, wait }
+import test_tabs { BrowserTab, becomes_true, css, role, wait }
 import ./making {
   copy_link, draft_shown, film_open, make_film, open_as_friend, open_slow_game, own_films,
 }
@@ -256,4 +256,37 @@ test "a tab that removed a film doesn't undo what another tab has played on it s
   wait(10ms)
   choose_film(tab, "One")
   expect film_open(tab) == "One D 2"
+}
+
+test "a film that had no room in two tabs goes from both, and neither saves it later" {
+  set_time_limit(5m)
+  (first, second) = (open_slow_game(), open_slow_game())
+  for tab in [first, second] {
+    tab.set_storage_full(true)
+    make_film(tab, "One", "444 243 222")
+    make_film(tab, "Two", "222 344 343")
+  }
+
+  open_question(second)
+  remove_film(first, "Two")
+  expect becomes_true(5s, () => film_open(second) == "One A 0") and not is_asking(second)
+  for tab in [first, second] { tab.set_storage_full(false) }
+  for tab in [second, first] {
+    tab.press("c")
+    tab.reload()
+    expect listed(tab) == ["1. One"]
+  }
+}
+
+test "a film that had no room here isn't saved after another tab has saved and removed it" {
+  set_time_limit(5m)
+  tab = open_slow_game()
+  tab.set_storage_full(true)
+  make_film(tab, "Two", "222 344 343")
+  tab.set_storage_full(false)
+  tab.store(:local, "film/{id_of_two}", `{"name":"Two","saved_at":"2030-01-01T00:00:00.000Z"}`)
+  tab.store(:local, "film/{id_of_two}", none)
+  tab.press("c")
+  tab.reload()
+  expect film_open(tab) == "Sunset C 1" and listed(tab).is_empty()
 }

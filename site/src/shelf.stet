@@ -1,5 +1,6 @@
 // Keeps the player's own films in the browser. Each has a key of its own, so neither another tab's
 // save nor damage to one can cost another.
+import browser
 import json { Json }
 import storage
 import ./design { read_design }
@@ -21,6 +22,10 @@ pub var library = with_stored_films(Library())
 var unsaved: List<OwnFilm> = []
 
 live other_tabs = storage.watch(prefix, on.outside_change: take_in())
+
+// Tells other tabs the id of each film that's removed. One that has had no room for that film sees
+// no change in storage, and would save it later.
+var removals = BroadcastChannel("removed films")
 
 // Returns false if the film was already here.
 pub fn add(puzzle: Puzzle) -> Bool {
@@ -44,6 +49,7 @@ pub fn remove(puzzle: Puzzle) -> Bool {
 
   // Deleting a key needs no room.
   _ = Storage.set(:local, "{prefix}{puzzle.id}", none)
+  @removals.post_message(puzzle.id)
   drop(puzzle.id)
   true
 }
@@ -67,7 +73,20 @@ fn take_in() {
 
 // A damaged film still has its key, and one that had no room never had one.
 fn was_removed(id: Str) -> Bool {
-  Storage.get(:local, "{prefix}{id}") is none and not @unsaved.any(film => film.puzzle.id == id)
+  Storage.get(:local, "{prefix}{id}") is none and not is_unsaved(id)
+}
+
+fn is_unsaved(id: Str) -> Bool { @unsaved.any(film => film.puzzle.id == id) }
+
+task hear_of_removals {
+  @removals.on_message(event => {
+    id = event.data?.as_text() else return
+    if not is_unsaved(id) { return }
+    @unsaved.retain(film => film.puzzle.id != id)
+
+    // Storage decides, since the film may have been saved again before this news came.
+    take_in()
+  })
 }
 
 // A tab that's frozen, or in the back/forward cache, doesn't hear of other tabs' saves.
