@@ -52,6 +52,10 @@ pub view Help(on.close) {
         <p>
           "“Copy link” gives a link that holds the open film and its name, but not your try or your stars. A friend who opens it gets that film."
         </p>
+        <h3>"Removing"</h3>
+        <p>
+          "Open one of your films and press “Remove film” to take it out of the gallery. Links to it still work. If you save it again or open its link, it comes back with its try and its stars."
+        </p>
       </div>
     </div>
   </Popup>

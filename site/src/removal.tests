@@ -290,3 +290,9 @@ test "a film that had no room here isn't saved after another tab has saved and r
   tab.reload()
   expect film_open(tab) == "Sunset C 1" and listed(tab).is_empty()
 }
+
+test "the help explains removing" {
+  tab = open_slow_game()
+  tab.click("How to play")
+  expect tab.has_text(role(:dialog), "press “Remove film” to take it out of the gallery")
+}
