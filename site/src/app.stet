@@ -1,6 +1,7 @@
 // Colors Before the Pop: turn a soap film until its colors match a picture.
 import icons { Icon }
 import router
+import widgets/dialog
 import widgets/shortcuts
 import widgets/toasts { ToastList }
 import ./controls { Controls, Tools }
@@ -19,6 +20,9 @@ import ./target { Target }
 import ./workshop { Workshop }
 
 with Copier = BrowserCopier {}
+
+// No film is removed without a yes.
+claim before shelf.remove(_) { dialog.confirm returned true }
 
 type OpenPopup = nothing | gallery | help | workshop | link(Text)
 
