@@ -155,8 +155,10 @@ A try is saved as the list of its steps, under the key "try/" and the film's nam
 - When the verdict gives a par, says that the dip matches, or says that there's no match within 6 turns, that's true. Which pool it marks, that pool's totals and the verdict's words are only tested.
 - The part of a link after its `#` is never refused, and reads back as exactly the same name, design and par. Its trip through the clipboard and the address is only tested.
 - Adding a film keeps every film that was there, with its name. It's refused just when a film with that id is there, even one of the 18. Your films stay in order of when they were saved. That two films share an id just when their wand, threads, dip and picture are the same is only tested. So is that adding one leaves the others' tries and stars alone.
+- Taking a film out of the list takes just that one, and keeps the others in order, with their names. The film that's picked to open in its place is the next, or else the one before, or else the first of the 18.
+- The page starts a removal only after a question has been answered with a yes (app.stet). That it's the film that the question named, and that it stays out of storage and other tabs, is only tested.
 
-A saved film's key is "film/" and its id, which spells out its design. Its stars and its try are kept under that id, where the 18 use their names.
+A saved film's key is "film/" and its id, which spells out its design. Its stars and its try are kept under that id, where the 18 use their names. Removing a film deletes its "film/" key alone, which needs no room, and other tabs drop a film whose key has gone. It's also announced on a BroadcastChannel, for a tab that has had no room to save that film.
 
 ## What's checked at run time
 
@@ -172,12 +174,13 @@ Many tests compare the game with model.tests, a plain version that shares only t
 - **Saving.** Generated tries that are saved and resumed after each step agree with the model. On the page, tries and stars outlast reloads, other tabs, damage to another try, and storage that was full for a while. The last version's saves load. The gallery marks the films in progress, and no others.
 - **The workshop.** On generated drafts, the marked pool, the par, the ids and found dips agree with the model. A dip is found for each of the 18. On the page, each wand's numbers and threads are read back at 320 px, and it's painted by mouse, finger and keys. A search's result gives way to a stroke, an Undo, another tab or a later search.
 - **Your films and links.** Films, tries and stars outlast other tabs, a damaged film or draft, and storage that was full for a while. A hundred films are listed in order. A link opens in another browser, is shown if copying is refused, and is itself refused if it's cut short anywhere in its film or its name.
+- **Removing.** The question is answered by mouse, finger and keys, and never by a double press, even where Remove appears under the pointer. A removed film stays out through reloads and full storage, and in tabs that are asking about it, that slept, or that had no room to save it. An answer that comes before news of another tab's removal removes nothing else. A film that comes back is last, with its new name, its try and its stars.
 - **Colors and threads.** On every film, after one turn, each patch's color and each border between patches is read back from both canvases. Liquid falls straight down the screen, and stops where the threads are laid out. Each picture in the gallery has its film's goals, as colors and as numbers. The numbers' size and contrast are read from the markup, and the gallery fits seven widths from 320 to 1280 px.
 - **Numbers.** Figures are read from the pixels, by lightness alone, and ink counts only at a contrast of 3 to 1. That covers patches of 1 to 10 units, targets, chips, a pop's zeros and a preview's "before→after". It's done on a few positions, with both shapes of wand, in a desktop's window. The beads' letters are read in the same way.
 - **Controls.** Drags, taps and a preview's arrows work on both shapes of wand. The buttons, keys, interrupted touches and saving work. With a mouse or a finger, neither a double press on a dialog nor a hold that a dialog interrupts takes a turn.
 - **Layout.** In 30 windows from 320 by 256 to 1280 by 800, the whole wand fits and leaves room for a finger to scroll. A phone that's held sideways shows the wand, the target and the turns together.
 
-Speeds were measured by hand, in Chromium on a desktop, and no test times them. On the largest wands, a hint or a verdict took under 0.1 s, and the slowest search for a dip took 0.8 s. With 100 films of par 6 on the larger round wand, the page opened in about 0.6 s and the gallery in 0.4 s. A slow phone may take longer. That a search stops after 4.5 s, and runs on the page if its worker can't be loaded, was also checked by hand.
+Speeds were measured by hand, in Chromium on a desktop, and no test times them. On the largest wands, a hint or a verdict took under 0.1 s, and the slowest search for a dip took 0.8 s. With 100 films of par 6 on the larger round wand, the page opened in about 0.6 s and the gallery in 0.4 s, and removing one took about 0.1 s. A slow phone may take longer. That a search stops after 4.5 s, and runs on the page if its worker can't be loaded, was also checked by hand.
 
 The animations were checked by eye. Nobody has listened to the sounds.
 
@@ -192,6 +195,6 @@ It's all in site/src.
 | Geometry, color and motion | point, layout, grip, pose, spectrum, shimmer, words |
 | Painting | brush, wand, marks, preview, effects, scene |
 | State | play, saved, shelf, draft, sounds |
-| Views | app, stage, target, panel, controls, turn_buttons, gallery, help, popup, stars, keys, workshop, easel, sharing |
+| Views | app, stage, target, panel, controls, turn_buttons, gallery, help, popup, stars, keys, workshop, easel, sharing, removal |
 
 It uses Stet's look, icons, dialog, shortcuts, toasts and extra/undo. It leaves out widgets/tooltips, since a turn's preview is drawn on the film itself, where a tooltip would cover it. The workshop leaves out widgets/tabs, so that its three layers show together, and widgets/list_keys, which moves along one line where a wand needs two.
