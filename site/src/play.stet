@@ -117,7 +117,9 @@ pub fn receive(arrival: Puzzle) {
 }
 
 // Another tab may have saved the open film by another name.
-pub fn take_listed_name() { @puzzle = shelf.library.find(@puzzle.id) else panic("it's listed") }
+pub fn take_listed_name() {
+  @puzzle = shelf.library.find(@puzzle.id) else panic("it's listed")
+}
 
 fn open(take choice: Puzzle, take opened: Journal) {
   saved.set_last_opened(choice)
