@@ -105,14 +105,14 @@ The brief leaves open how much a patch passes. With a flat 1 unit, opposite turn
 
 ## What's proved
 
-These hold for every film, in calls that return. Nothing proves that a call ends or doesn't panic, and no proof reaches what the page draws.
+These rules are proved for every film. The page around them is only tested: that each control uses the right rule, what's drawn and said, what's kept in storage, and that tabs agree. Nor is it proved that the code always finishes, or never crashes.
 
 **Draining** (shape.stet, film.stet, game.stet)
 
 - Draining never changes the total, or the total of any pool that the threads mark off, however many turns are taken. The threads never move.
 - A patch passes 1 unit, or 2 if it holds 4 or more, to the next patch toward the lowest side, if that's in its own pool. Otherwise it passes nothing. Each patch loses just what it passes on and gains just what's passed to it.
-- Side A lies straight down, and each later side a further 90° counterclockwise, or 60° on a round wand. That's on the film's grid. That the screen agrees is only tested.
-- Wherever liquid has a way down, the top of that run gets thinner and its bottom gets thicker.
+- On a fresh dip, side A is at the bottom. Each later side lies a further 90° counterclockwise, or 60° on a round wand.
+- Wherever liquid runs down a line of patches, the top one gets thinner and the bottom one gets thicker.
 - A patch with more than one unit can't reach zero in one turn.
 
 **The game** (game.stet)
@@ -124,41 +124,44 @@ These hold for every film, in calls that return. Nothing proves that a call ends
 
 **The solver** (solver.stet)
 
-- Each turn of its route is allowed, the route ends in a match, and no shorter one does. If it finds none, there's none within its limit.
+- It finds a route, which is a list of turns. Each turn is allowed, the route ends in a match, and no shorter one does. If it finds none, there's none within its limit, which the page sets at 6 turns.
 - Taking a route's first turn never pops the film, and the next route is one turn shorter.
 
 **Hints** (advice.stet)
 
 - If there's a match within 6 turns, a hint names the first turn of the solver's route, and its length.
-- When a hint says to undo some steps, they're 1 to 6, doing so brings back a film whose hint names a turn, and fewer wouldn't. It says only to dip again just when no 6 Undos would do.
-- Taking a hint changes neither the film nor the Undo steps. Putting a hint into words is only tested.
+- When a hint says to undo some steps, they're 1 to 6, doing so brings back a film whose hint names a turn, and fewer wouldn't. It says just "Dip again" only when up to 6 Undos wouldn't do.
+- Taking a hint changes neither the film nor the Undo steps.
 
 **Undo, Dip again and stars** (attempt.stet, progress.stet)
 
 - Dip again brings back the film as it was dipped, with side A lowest and no turns taken. Undo, straight after a turn or a dip, brings back exactly the game before it. Several Undos in a row are only tested.
-- Each turn that's taken counts once against par, and each hint that's given is noted. Neither Undo nor Dip again takes those back. That holds within one try.
+- Each turn that's taken counts once against par, and each hint that's given is noted. Within a try, neither Undo nor Dip again takes those back.
 - A try is worth three stars if it made par with no hint, two if it did one of those, and otherwise one.
-- Recording a result keeps the better one, and changes no other film's stars. Pooling two records keeps each film's better result. That the page records one at a match, and only then, and that it stays in storage, is only tested.
+- Recording a match keeps that film's better result, and changes no other film's stars. Merging two tabs' stars keeps each film's better result. That every match is recorded, and that its stars stay saved, is only tested.
 
 **Kept tries** (journal.stet)
 
-A try is saved as the list of its steps, under the key "try/" and the film's name, and is brought back by playing them again.
+A try is saved as the list of its steps, and is brought back by playing them again.
 
 - Playing an unfinished try's steps again gives exactly that try: its film, its Undo steps, its turns and its hint.
 - Steps that end in a match, or that include one that play would have refused, give a fresh try. Any others are played in full.
 - That the page saves every step, reads back the right film's, and starts afresh at a dip after a match is only tested.
 
-**The workshop** (design.stet, verdict.stet, puzzle.stet, library.stet, link.stet)
+**The workshop and links** (design.stet, verdict.stet, puzzle.stet, link.stet)
 
 - Every film that can be played can be matched in its par, and in no fewer turns. That covers the 18, and those from the workshop, from storage and from links. No par is ever stored or sent: it's worked out from the film.
-- A film starts with the pools, the dip and the picture of its design. Where each wand's patches lie is only tested.
-- When the verdict gives a par, says that the dip matches, or says that there's no match within 6 turns, that's true. Which pool it marks, that pool's totals and the verdict's words are only tested.
-- The part of a link after its `#` is never refused, and reads back as exactly the same name, design and par. Its trip through the clipboard and the address is only tested.
-- Adding a film keeps every film that was there, with its name. It's refused just when a film with that id is there, even one of the 18. Your films stay in order of when they were saved. That two films share an id just when their wand, threads, dip and picture are the same is only tested. So is that adding one leaves the others' tries and stars alone.
-- Taking a film out of the list takes just that one, and keeps the others in order, with their names. The film that's picked to open in its place is the next, or else the one before, or else the first of the 18.
-- The page starts a removal only after a question has been answered with a yes (app.stet). That it's the film that the question named, and that it stays out of storage and other tabs, is only tested.
+- A film starts with the pools, the dip and the picture that were drawn for it. Where each wand's patches lie is only tested.
+- When the verdict gives a par, says that the dip matches, or says that there's no match within 6 turns, that's true. That it marks a pool only when that pool's totals differ, and gives the right totals, is only tested.
+- A link that the page has made is never refused, and gives exactly the same film, name and par. That it gets through the clipboard and the address bar unchanged is only tested.
 
-A saved film's key is "film/" and its id, which spells out its design. Its stars and its try are kept under that id, where the 18 use their names. Removing a film deletes its "film/" key alone, which needs no room, and other tabs drop a film whose key has gone. It's also announced on a BroadcastChannel, for a tab that has had no room to save that film.
+**Your films** (library.stet, app.stet)
+
+- Adding a film to the list keeps every film that was there, with its name. That it leaves their tries and stars alone is only tested.
+- Each film has an id. Adding one is refused just when the list, or the 18, already has that id. That two films share an id just when their wand, threads, dip and picture are the same is only tested.
+- The list stays in order of when its films were saved. That a new film goes last is only tested.
+- Taking a film out of the list takes just that one, and keeps the others in order, with their names. The film that's picked to open in its place is the next, or else the one before, or else Sunset.
+- "Remove film" removes nothing until a question has been answered with a yes. That it removes the film that the question named, that the film stays out, and that nothing else makes a film disappear are only tested.
 
 ## What's checked at run time
 
@@ -196,5 +199,7 @@ It's all in site/src.
 | Painting | brush, wand, marks, preview, effects, scene |
 | State | play, saved, shelf, draft, sounds |
 | Views | app, stage, target, panel, controls, turn_buttons, gallery, help, popup, stars, keys, workshop, easel, sharing, removal |
+
+A saved film's key is "film/" and its id, which spells out its design. Its stars are kept under that id, and its try under "try/" and that id, where the 18 use their names. Removing a film deletes its "film/" key alone, which needs no room, and other tabs drop a film whose key has gone. It's also announced on a BroadcastChannel, for a tab that has had no room to save that film.
 
 It uses Stet's look, icons, dialog, shortcuts, toasts and extra/undo. It leaves out widgets/tooltips, since a turn's preview is drawn on the film itself, where a tooltip would cover it. The workshop leaves out widgets/tabs, so that its three layers show together, and widgets/list_keys, which moves along one line where a wand needs two.
