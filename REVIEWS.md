@@ -38,3 +38,34 @@ All of it was on the built page, in Chromium. "Full" means that localStorage was
 - **One damaged entry costs every film's stars.** With `{"best":{"Sunset":3,"Dawn":4},"current_level":"Sash"}` under the key "progress", the gallery says "You have 0 of 54 stars.", with no notice. The old text is kept under "progress.unread", but the page never reads it. Play can't write such an entry, but "No star that you've earned is ever lost" has no exception for damage.
 - **"Find a dip" can miss,** as README.md says. It missed on 1 of 50 random films, each asked for its own par: `square5-bcabbcaacacbbbcccaccabcba-2323423333333222343343244-2324323333324223243343244`, at par 6. The other 49 dips had the right par.
 - **A second toast covers "Copy link"** in a window of 1280 by 813, as when two films are removed in a row.
+
+## 2027-01-08, second review, at b0c0af1
+
+One new bug was seen, and it loses no data. The code hasn't changed since the review above, so its two bugs are still open.
+
+### What was tried
+
+All of it was on the built page, in Chromium, and away from removals and full storage, which the review above covered. It all held, apart from what's listed below.
+
+- **The workshop.** 800 random steps on all five wands, by mouse, keys, and a finger at 320 px, against a model written for the review. Layers, verdicts, marks and Undo agreed. One tap was dropped, when the script scrolled and tapped nearly the same spot within 0.1 s. Taps that fast on neighboring patches all counted.
+- **"Find a dip".** About 200 searches, many on plain pictures, and also offline and pressed 30 times in a row. Each dip had the right par, and each search ended within a second.
+- **The draft, stars and Mute,** in a tab that was frozen or in the back/forward cache while another changed them. Also damaged drafts, site data cleared during play, a tab closed straight after a match, and clocks from 1969 to the year 10000.
+- **Controls.** Held Enter, Space and arrows, Ctrl, Alt and Meta with a side's letter, keys after the focused button has gone, double presses with and without reduced motion, and a drag out of the window.
+- **Links.** Under a subfolder, with a query, on plain HTTP, and through Back and Forward.
+- **Limits.** Undo stops at exactly 1,000 steps, in play and in the workshop. With 100 films picked to be slow to solve, the page and the gallery each opened within 0.5 s.
+- **Display.** Light mode, high contrast, large type, the widest name on a phone, and a reset of the browser's graphics.
+
+### Bugs, worst first
+
+**1. After the browser's graphics are reset, the target goes black and stays so.** A player can meet a reset when a graphics driver restarts, or a phone takes back its graphics memory. Here it was forced.
+
+- Input: start Chromium with canvases on the GPU. Without one, use `--use-gl=angle --use-angle=swiftshader --enable-unsafe-swiftshader --ignore-gpu-blocklist --enable-gpu-rasterization`. Open Sunset, send the DevTools command `Browser.crashGpuProcess`, and wait 8 s.
+- Right: "Match this" shows its gold, magenta and green again, with 2, 3 and 4, once the browser has restored the canvas. SPEC.md says that the goal is "a pictured arrangement of gold, magenta and green", and that each color carries a number.
+- Seen: the wand comes back in full, but every patch of the target is nearly black, which is the color for 1 unit. Its numbers are dark on dark, and can hardly be read. A turn, Dip again and choosing the same film in the gallery don't mend it. A reload does, and so does opening another film. Crown does the same.
+
+### For the owner to decide
+
+- **A double click on a turn takes two turns.** On Undertow, a double click on "B down" turns B and then C, for Turns 2. So does one on B's bead, if the clicks are 0.25 s apart. Undo doesn't give the turn back, so a slip costs that try its star for par. A held key and a double click on a dialog are both guarded against, but a fast player may want these to count.
+- **In high contrast (`forced-colors: active`), the workshop doesn't show which letter or number is picked.** In a light theme its threads can't be seen either, though the pools' letters can. Press "Edit a copy" on Crown to see both.
+- **"Find a dip" misses on a plain design,** as README.md allows. On 5 by 5, with a pool for each row and a picture of all 3s, it finds none for par 3, 4, 5 or 6, though each has one. With every row dipped 1 1 5 1 7, the workshop shows "Par 3." and "No dip found for par 3." together.
+- **At 320 px with the browser's type set to 24 px, the page and the help scroll sideways.** Mute, Hint and Copy link run past the edge. At 390 px they fit.
