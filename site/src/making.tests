@@ -1,6 +1,6 @@
 // Helpers for page tests, which use the workshop as a maker would.
 import test_tabs { BrowserTab, css, open_blank_tab, wait }
-import ./screen { open_game, turns_taken }
+import ./screen { choose_film, open_game, turns_taken }
 
 // These tests seldom look at the wand, and its frames take most of a test's time.
 pub fn open_slow_game() -> BrowserTab {
@@ -97,4 +97,16 @@ pub fn open_as_friend(link: Str) -> BrowserTab {
   tab.visit(link)
   tab.set_frame_rate(1)
   tab
+}
+
+// A press on the question just after it opens would be half of a double click.
+pub fn open_question(tab: BrowserTab) {
+  tab.click("Remove film")
+  wait(600ms)
+}
+
+pub fn remove_film(tab: BrowserTab, name: Str) {
+  choose_film(tab, name)
+  open_question(tab)
+  tab.click("Remove")
 }

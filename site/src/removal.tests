@@ -1,6 +1,6 @@
 import test_tabs { BrowserTab, becomes_true, css, role, wait }
 import ./making {
-  copy_link, draft_shown, film_open, make_film, open_as_friend, open_slow_game, own_films,
+  copy_link, draft_shown, film_open, make_film, open_as_friend, open_question, open_slow_game, own_films, remove_film,
 }
 import ./screen { choose_film, turn }
 
@@ -27,18 +27,6 @@ fn listed(tab: BrowserTab) -> List<Text> {
   names = tab.texts(css("#own .name"))
   tab.click("Close")
   names
-}
-
-// A press on the question just after it opens would be half of a double click.
-fn open_question(tab: BrowserTab) {
-  tab.click("Remove film")
-  wait(600ms)
-}
-
-fn remove_film(tab: BrowserTab, name: Str) {
-  choose_film(tab, name)
-  open_question(tab)
-  tab.click("Remove")
 }
 
 fn is_asking(tab: BrowserTab) -> Bool { tab.count(css("dialog.confirm")) > 0 }
