@@ -1,8 +1,15 @@
 // What a tab holds while storage is full, and what becomes of it once there's room.
 import test_tabs { BrowserTab, css, wait }
-import ./making { draw, make_film, open_slow_game, own_films, remove_film, save_as }
+import ./making {
+  draft_shown, draw, film_open, make_film, open_question, open_slow_game, own_films, remove_film,
+  save_as,
+}
+import ./screen { choose_film }
 
 with test_tabs
+
+const link_to_new = "/#TmV3.square3-aaaaaaaaa-333333333-444243222"
+const link_to_spare = "/#U3BhcmU.square3-aaaaaaaaa-333333333-243243243"
 
 fn shows_notice(tab: BrowserTab) -> Bool {
   tab.has_text(css("body"), "Your changes couldn't be saved on this device.")
@@ -45,4 +52,68 @@ test "saving a film again brings back the notice, or saves it if there's room" {
   make_film(tab, "New", "444 243 222")
   tab.reload()
   expect own_films(tab) == ["Old, 0 stars", "Spare, 0 stars", "New, 0 stars"]
+}
+
+type Occasion = turn | undo | dip | hint_again | save | save_again | link | link_again | removal
+
+fn Occasion.happen(self, tab: BrowserTab) {
+  match self {
+    :turn => tab.press("d")
+    :undo => tab.press("z")
+    :dip => tab.press("r")
+    :hint_again => tab.press("h")
+    :save => make_film(tab, "Spare", "243 243 243")
+    :save_again => make_film(tab, "New", "444 243 222")
+    :link => tab.visit(link_to_spare)
+    :link_again => tab.visit(link_to_new)
+    :removal => {
+      open_question(tab)
+      tab.click("Remove")
+    }
+  }
+}
+
+// All that a tab shows of what's kept. It has to be the same after a reload.
+fn all_shown(tab: BrowserTab) -> List<Text> {
+  var shown: List<Text> = [film_open(tab), "{tab.is_visible("Unmute")}"]
+  tab.click("Films")
+  shown.extend(tab.texts(css("dialog p, .films button")))
+  tab.press("escape")
+  tab.click("Make a film")
+  shown.push(draft_shown(tab))
+  tab.press("escape")
+  shown
+}
+
+test "once there's room, any step of play, save, link or removal saves all that the tab holds" {
+  set_time_limit(5m)
+  occasion = Occasion.all[each(0..Occasion.all.size)]
+  tab = open_slow_game()
+  make_film(tab, "Old", "444 333 222")
+
+  // It comes to hold stars, Mute, a film, the draft, two tries and the film that was last opened.
+  tab.set_storage_full(true)
+  choose_film(tab, "Sunset")
+  for key in ["b", "z"] { tab.press(key) }
+  tab.click("Mute")
+  make_film(tab, "New", "444 243 222")
+  choose_film(tab, "Old")
+  for key in ["h", "b"] { tab.press(key) }
+
+  tab.set_storage_full(false)
+  occasion.happen(tab)
+  before = all_shown(tab)
+  tab.reload()
+  expect all_shown(tab) == before
+}
+
+test "a film that's saved or received with no room always brings the notice back" {
+  set_time_limit(5m)
+  tab = open_slow_game()
+  tab.set_storage_full(true)
+  for occasion in [Occasion.link_again, :link_again, :save_again, :save, :save, :link] {
+    occasion.happen(tab)
+    expect shows_notice(tab)
+    dismiss_notice(tab)
+  }
 }
