@@ -22,7 +22,12 @@ A match earns a star, with one more for using no hint and one for making par. "T
 - The browser also remembers your stars and the film that was last opened, in any tab. Playing in one tab never loses another film's try, or any star.
 - **If two tabs play the same film, only the last change is kept,** with the rest of that tab's try. The other tab goes on showing its own until it opens the film again.
 - A saved try that can't be read, or that couldn't have come from playing that film, gives way to a fresh dip. It costs no star and no other film's try.
-- If storage is full, play goes on, with a notice that changes couldn't be saved. The tab holds its tries and stars, and saves them at the first step after there's room. A reload before then loses what wasn't saved.
+
+### Full storage
+
+- If storage is full, play goes on, with a notice that changes couldn't be saved. The tab holds its tries, its stars, its films, the draft, Mute and the film that was last opened.
+- Once there's room, it saves them all at your next step of play, or when you save a film, open a link or remove a film. A reload before then loses what wasn't saved.
+- If a film that you've just saved or received has no room, the notice shows, even if you dismissed it before.
 
 ### Hints
 
@@ -93,6 +98,7 @@ Within a second of each change, the verdict is the first of these that applies:
 - Making or receiving a film never changes another film, its try or its stars.
 - A film that you've removed stays out of your gallery, in every tab, until you save it again or open its link.
 - Only the film that the question named is removed.
+- Once there's room, your next step of play, save, link or removal saves everything that the tab holds.
 
 ## The rules
 

@@ -53,10 +53,9 @@ fn take_in() {
   drop_search()
 }
 
-// If storage was full, each step of play is another chance, as it is for a try. Unlike `set`, this
-// won't erase another tab's later change.
+// Unlike `set`, this won't erase another tab's later change.
 task save_again {
-  restart on saved.tries
+  restart on saved.chances
 
   if @slot.has_failed {
     @slot.change(_ => {})

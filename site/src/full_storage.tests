@@ -8,6 +8,7 @@ import ./screen { choose_film }
 
 with test_tabs
 
+const link_to_old = "/#T2xk.square3-aaaaaaaaa-333333333-444333222"
 const link_to_new = "/#TmV3.square3-aaaaaaaaa-333333333-444243222"
 const link_to_spare = "/#U3BhcmU.square3-aaaaaaaaa-333333333-243243243"
 
@@ -77,7 +78,7 @@ fn Occasion.happen(self, tab: BrowserTab) {
 fn all_shown(tab: BrowserTab) -> List<Text> {
   var shown: List<Text> = [film_open(tab), "{tab.is_visible("Unmute")}"]
   tab.click("Films")
-  shown.extend(tab.texts(css("dialog p, .films button")))
+  shown.extend(tab.texts(css(".films button")))
   tab.press("escape")
   tab.click("Make a film")
   shown.push(draft_shown(tab))
@@ -89,7 +90,7 @@ test "once there's room, any step of play, save, link or removal saves all that 
   set_time_limit(5m)
   occasion = Occasion.all[each(0..Occasion.all.size)]
   tab = open_slow_game()
-  make_film(tab, "Old", "444 333 222")
+  tab.visit(link_to_old)
 
   // It comes to hold stars, Mute, a film, the draft, two tries and the film that was last opened.
   tab.set_storage_full(true)
@@ -97,7 +98,7 @@ test "once there's room, any step of play, save, link or removal saves all that 
   for key in ["b", "z"] { tab.press(key) }
   tab.click("Mute")
   make_film(tab, "New", "444 243 222")
-  choose_film(tab, "Old")
+  tab.visit(link_to_old)
   for key in ["h", "b"] { tab.press(key) }
 
   tab.set_storage_full(false)

@@ -62,6 +62,7 @@ pub fn release(pointer: Int) {
 
 // Returns false if the step changes nothing.
 fn take_step(step: Step) -> ignorable Bool {
+  saved.save_all()
   if not @journal.add(step) { return false }
   saved.keep_try(@puzzle, @journal)
   @is_untouched = false
@@ -96,6 +97,7 @@ pub fn dip_again() {
   if @game.outcome() == :matched {
     open(@puzzle, Journal(@puzzle.dip()))
     saved.keep_try(@puzzle, @journal)
+    saved.save_all()
   } else if take_step(:dip_again) {
     forget_plans()
   }
@@ -114,6 +116,7 @@ pub fn receive(arrival: Puzzle) {
   // Even if it's open here, another tab may have opened another since.
   saved.set_last_opened(kept)
   choose(kept)
+  saved.save_all()
 }
 
 // Another tab may have saved the open film by another name.

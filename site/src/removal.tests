@@ -1,6 +1,7 @@
 import test_tabs { BrowserTab, becomes_true, css, role, wait }
 import ./making {
-  copy_link, draft_shown, film_open, make_film, open_as_friend, open_question, open_slow_game, own_films, remove_film,
+  copy_link, draft_shown, film_open, make_film, open_as_friend, open_question, open_slow_game,
+  own_films, remove_film,
 }
 import ./screen { choose_film, turn }
 

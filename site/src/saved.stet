@@ -16,7 +16,26 @@ var won = Progress {}
 // for a film that has been removed, since it may come back.
 pub var tries = Map.of(shelf.library.puzzles(), puzzle => (puzzle.saved_as, stored_steps(puzzle)))
 
+// How many chances there have been to save what had no room. Whatever saves tries again at each.
+pub var chances = 0
+
 pub live is_muted = @muted.value
+
+pub fn save_all() { @chances += 1 }
+
+task save_again {
+  restart on @chances
+
+  if @muted.has_failed {
+    @muted.change(_ => {})
+  }
+
+  if @progress.has_failed {
+    @progress.change(_ => {})
+  }
+
+  save_missing_stars()
+}
 
 pub fn toggle_sound() { @muted.set(not @is_muted) }
 
@@ -60,10 +79,7 @@ pub fn read_new_tries() {
   }
 }
 
-pub fn keep_try(puzzle: Puzzle, journal: Journal) {
-  @tries[puzzle.saved_as] = journal.steps
-  save_missing_stars()
-}
+pub fn keep_try(puzzle: Puzzle, journal: Journal) { @tries[puzzle.saved_as] = journal.steps }
 
 // Each try has a key of its own, so neither another tab's save nor damage to one can cost another.
 fn key_of(saved_as: Str) -> Text { "try/{saved_as}" }
@@ -93,7 +109,7 @@ view TrySlot(saved_as: Str) {
   }
 
   task save {
-    restart on @tries
+    restart on @tries, @chances
 
     if @tries[saved_as] != @slot.value {
       @slot.set(@tries[saved_as])

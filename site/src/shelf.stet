@@ -18,8 +18,8 @@ Label is Json
 // Only `drop` takes a film out, and it moves on first, so a film that's open is always listed.
 pub var library = with_stored_films(Library())
 
-// The films that `FilmSlots` has yet to save.
-var unsaved: List<OwnFilm> = []
+// The ids of the films that `FilmSlots` has yet to save, and how often each has been added.
+var unsaved = Map<Text, Int>()
 
 live other_tabs = storage.watch(prefix, on.outside_change: take_in())
 
@@ -34,8 +34,8 @@ pub fn add(puzzle: Puzzle) -> Bool {
   saved.read_new_tries()
 
   // One that was here may have been damaged in storage since this tab read it.
-  if @library.own.first_where(it => it.puzzle.id == puzzle.id) is some(film) {
-    if not @unsaved.has(film) { @unsaved.push(film) }
+  if @library.own.any(film => film.puzzle.id == puzzle.id) {
+    @unsaved.get_or_insert(puzzle.id, 0) += 1
   }
 
   is_new
@@ -45,6 +45,7 @@ pub fn add(puzzle: Puzzle) -> Bool {
 // removed it, even if that has since been saved again by another name.
 pub fn remove(puzzle: Puzzle) -> Bool {
   take_in()
+  saved.save_all()
   if @library.find(puzzle.id) != puzzle { return false }
 
   // Deleting a key needs no room.
@@ -57,11 +58,11 @@ pub fn remove(puzzle: Puzzle) -> Bool {
 fn drop(id: Str) {
   if play.puzzle.id == id { play.choose(@library.in_place_of(id)) }
   @library.remove(id)
-  @unsaved.retain(film => film.puzzle.id != id)
+  _ = @unsaved.swap_remove(id)
 }
 
 fn take_in() {
-  @unsaved.retain(film => stored_label(film.puzzle.id) is none)
+  @unsaved.retain((id, _) => stored_label(id) is none)
   @library = with_stored_films(@library)
   saved.read_new_tries()
   for puzzle in @library.own_puzzles() {
@@ -73,16 +74,13 @@ fn take_in() {
 
 // A damaged film still has its key, and one that had no room never had one.
 fn was_removed(id: Str) -> Bool {
-  Storage.get(:local, "{prefix}{id}") is none and not is_unsaved(id)
+  Storage.get(:local, "{prefix}{id}") is none and not @unsaved.has(id)
 }
-
-fn is_unsaved(id: Str) -> Bool { @unsaved.any(film => film.puzzle.id == id) }
 
 task hear_of_removals {
   @removals.on_message(event => {
     id = event.data?.as_text() else return
-    if not is_unsaved(id) { return }
-    @unsaved.retain(film => film.puzzle.id != id)
+    if @unsaved.swap_remove(id) is none { return }
 
     // Storage decides, since the film may have been saved again before this news came.
     take_in()
@@ -126,20 +124,23 @@ fn stored_label(id: Str) -> Label? {
   json.try_decode<Label>(try Storage.get(:local, "{prefix}{id}"))
 }
 
-// This draws nothing. A slot gives the notice if storage is full.
+// This draws nothing. A slot gives the notice only the first time that it finds storage full, so a
+// film gets a new one each time that it's added.
 pub view FilmSlots() {
-  for film in @unsaved key film.puzzle.id { <FilmSlot film={film}/> }
+  for film in @library.own key film.puzzle.id {
+    if @unsaved.get(film.puzzle.id) is some(times) { <FilmSlot key={times} film={film}/> }
+  }
 }
 
 view FilmSlot(film: OwnFilm) {
   live slot = storage.slot<Label?>("{prefix}{film.puzzle.id}", none)
 
-  // Each step of play is another chance. If another tab has saved this film first, its name stays.
+  // If another tab has saved this film first, its name stays.
   task save {
-    restart on saved.tries
+    restart on saved.chances
 
     id = film.puzzle.id
     if stored_label(id) is none { @slot.set(label_of(film)) }
-    if stored_label(id) is not none { @unsaved.retain(other => other.puzzle.id != id) }
+    if stored_label(id) is not none { _ = @unsaved.swap_remove(id) }
   }
 }
