@@ -1,4 +1,5 @@
 import test_tabs { BrowserTab, css, open_blank_tab, role, wait }
+import ./making { film_open, open_slow_game }
 import ./screen { choose_film, film_colors, open_game, turn, turns_taken }
 
 with test_tabs
@@ -214,4 +215,15 @@ test "a star outlasts the save of a tab that hadn't heard of it yet" {
   tab.press("b")
   tab.store(:local, "progress", `{"best":{"Rose":2},"current_level":"Sash"}`)
   expect stars_after_reload(tab) == "You have 5 of 54 stars." and tab.is_visible("Film 6 of 18")
+}
+
+test "choosing the film that's already open makes it the last opened" {
+  set_time_limit(120s)
+  (first, second) = (open_slow_game(), open_slow_game())
+  choose_film(first, "Sash")
+  turn(first, "C")
+  choose_film(second, "Crown")
+  choose_film(first, "Sash")
+  first.reload()
+  expect film_open(first) == "Sash C 1"
 }
