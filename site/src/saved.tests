@@ -1,5 +1,5 @@
 import test_tabs { BrowserTab, css, open_blank_tab, role, wait }
-import ./making { film_open, open_slow_game }
+import ./making { copy_link, film_open, make_film, open_slow_game }
 import ./screen { choose_film, film_colors, open_game, turn, turns_taken }
 
 with test_tabs
@@ -226,4 +226,29 @@ test "choosing the film that's already open makes it the last opened" {
   choose_film(first, "Sash")
   first.reload()
   expect film_open(first) == "Sash C 1"
+}
+
+type Way = link | workshop | gallery
+
+test "however a film is chosen, and whatever was open, it's the last opened and keeps its try" {
+  set_time_limit(5m)
+  tab = open_slow_game()
+  (name, picture) = each(("Mine", "444 243 222"), ("Undertow", "222 444 333"))
+  make_film(tab, name, picture)
+  link = copy_link(tab)
+  for key in ["h", "c"] { tab.press(key) }
+  for way in Way.all {
+    for was_open in [true, false] {
+      if not was_open { choose_film(tab, "Dawn") }
+      tab.store(:local, "progress", `{"current_level":"Crown"}`)
+      match way {
+        :link => tab.visit(link)
+        :workshop => make_film(tab, name, picture)
+        :gallery => choose_film(tab, name)
+      }
+
+      tab.reload()
+      expect film_open(tab) == "{name} C 1" and tab.is_visible("Hint used")
+    }
+  }
 }
