@@ -19,7 +19,7 @@ A match earns a star, with one more for using no hint and one for making par. "T
 - Each film keeps its own try: the patches, the lowest side, the Undo steps, the turns spent and whether a hint was used. Reloading, or opening that film again, carries on from there. A popped film stays popped until you undo or dip again.
 - Only a match ends a try. While a film matches, dipping again, reloading or opening it again starts a fresh one. Undoing a match carries on the same try, which is kept as any other.
 - The gallery marks each film whose unfinished try has spent a turn or a hint as "In progress", for screen readers too.
-- The browser also remembers your stars and the film that was last opened, in any tab. Playing in one tab never loses another film's try, or any star.
+- The browser also remembers your stars and the film that was last opened, in any tab. Choosing a film makes it that one, even if it's already open. Playing in one tab never loses another film's try, or any star.
 - **If two tabs play the same film, only the last change is kept,** with the rest of that tab's try. The other tab goes on showing its own until it opens the film again.
 - A saved try that can't be read, or that couldn't have come from playing that film, gives way to a fresh dip. It costs no star and no other film's try.
 

@@ -96,6 +96,7 @@ pub fn take_back() {
 pub fn dip_again() {
   if @game.outcome() == :matched {
     open(@puzzle, Journal(@puzzle.dip()))
+    saved.set_last_opened(@puzzle)
     saved.keep_try(@puzzle, @journal)
     saved.save_all()
   } else if take_step(:dip_again) {
@@ -104,6 +105,8 @@ pub fn dip_again() {
 }
 
 pub fn choose(choice: Puzzle) {
+  // Even if it's open here, another tab may have opened another since.
+  saved.set_last_opened(choice)
   kept = saved.kept_try(choice)
   if choice != @puzzle or kept.steps != @journal.steps { open(choice, kept) }
 }
@@ -111,11 +114,7 @@ pub fn choose(choice: Puzzle) {
 // Opens a film that has been made or sent. It's added unless it's here already, under any name.
 pub fn receive(arrival: Puzzle) {
   if not shelf.add(arrival) { toasts.show("You already have this film.", duration: 10s) }
-  kept = shelf.library.find(arrival.id) else panic("it has been added")
-
-  // Even if it's open here, another tab may have opened another since.
-  saved.set_last_opened(kept)
-  choose(kept)
+  choose(shelf.library.find(arrival.id) else panic("it has been added"))
   saved.save_all()
 }
 
@@ -125,7 +124,6 @@ pub fn take_listed_name() {
 }
 
 fn open(take choice: Puzzle, take opened: Journal) {
-  saved.set_last_opened(choice)
   @puzzle = choice
   @journal = opened
   @is_untouched = true
