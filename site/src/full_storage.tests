@@ -12,7 +12,7 @@ const link_to_old = "/#T2xk.square3-aaaaaaaaa-333333333-444333222"
 const link_to_new = "/#TmV3.square3-aaaaaaaaa-333333333-444243222"
 const link_to_spare = "/#U3BhcmU.square3-aaaaaaaaa-333333333-243243243"
 
-fn shows_notice(tab: BrowserTab) -> Bool {
+pub fn shows_notice(tab: BrowserTab) -> Bool {
   tab.has_text(css("body"), "Your changes couldn't be saved on this device.")
 }
 
