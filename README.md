@@ -27,7 +27,9 @@ A match earns a star, with one more for using no hint and one for making par. "T
 
 - If storage is full, play goes on, with a notice that changes couldn't be saved. The tab holds its tries, its stars, its films, the draft, Mute and the film that was last opened.
 - Once there's room, it saves them all at your next step of play, or when you save a film, open a link or remove a film. A reload before then loses what wasn't saved.
-- If a film that you've just saved or received has no room, the notice shows, even if you dismissed it before.
+- If a film that you've just saved or received has no room, the notice shows, even if you dismissed it before. The notice goes when nothing is left unsaved.
+- A tab that has had no room follows the same rules as any other. The later change to a try, the draft, Mute or the last film opened is the one that's kept, and stars are merged. Damaged or emptied storage doesn't count as a change.
+- If two tabs both hold a change to one thing, both take the later, and whichever finds room first saves it.
 
 ### Hints
 
@@ -99,6 +101,7 @@ Within a second of each change, the verdict is the first of these that applies:
 - A film that you've removed stays out of your gallery, in every tab, until you save it again or open its link.
 - Only the film that the question named is removed.
 - Once there's room, your next step of play, save, link or removal saves everything that the tab holds.
+- Saving late never overwrites a later change from another tab, loses a star, or brings back a film that you removed.
 
 ## The rules
 
@@ -203,9 +206,12 @@ It's all in site/src.
 | The workshop's rules | frame, design, paint, verdict, finder, puzzle, library, link |
 | Geometry, color and motion | point, layout, grip, pose, spectrum, shimmer, words |
 | Painting | brush, wand, marks, preview, effects, scene |
-| State | play, saved, shelf, draft, sounds |
+| The rules of saving | item, holding |
+| State | play, saved, shelf, draft, keeper, slots, sounds |
 | Views | app, stage, target, panel, controls, turn_buttons, gallery, help, popup, stars, keys, workshop, easel, sharing, removal |
 
 A saved film's key is "film/" and its id, which spells out its design. Its stars are kept under that id, and its try under "try/" and that id, where the 18 use their names. Removing a film deletes its "film/" key alone, which needs no room, and other tabs drop a film whose key has gone. It's also announced on a BroadcastChannel, for a tab that has had no room to save that film.
+
+The tries, the draft, Mute and the last film opened are *items*, of which the last change is kept. keeper.stet reads them from storage, and holds each change until it's saved. A change that storage won't show, since it has no room or leaves the text as it was, is announced on another BroadcastChannel. Stet's slots only write them, since a slot that has failed stops hearing other tabs.
 
 It uses Stet's look, icons, dialog, shortcuts, toasts and extra/undo. It leaves out widgets/tooltips, since a turn's preview is drawn on the film itself, where a tooltip would cover it. The workshop leaves out widgets/tabs, so that its three layers show together, and widgets/list_keys, which moves along one line where a wand needs two.

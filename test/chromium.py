@@ -18,6 +18,16 @@ GPU_FLAGS = [
     "--ignore-gpu-blocklist", "--enable-gpu-rasterization",
 ]
 
+FILL = """{
+  let filler = ""
+  for (let size = 1 << 23; size >= 1; size >>= 1) {
+    try {
+      localStorage.setItem("filler", filler + "x".repeat(size))
+      filler += "x".repeat(size)
+    } catch {}
+  }
+}"""
+
 
 def becomes_true(seconds, condition):
     deadline = time.monotonic() + seconds
@@ -88,6 +98,15 @@ class Tab:
     def choose_film(self, name):
         self.click("Films")
         self.click(name)
+
+    def fill_storage(self):
+        self.run(FILL)
+
+    def make_room(self):
+        self.run("localStorage.removeItem('filler')")
+
+    def shows_notice(self):
+        return "couldn't be saved" in self.texts("body")[0]
 
     def film_open(self):
         """The open film's name, its lowest side and the turns spent, as in "Sash C 1"."""

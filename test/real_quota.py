@@ -6,16 +6,6 @@ import sys
 sys.dont_write_bytecode = True
 from chromium import Tab, becomes_true, open_browser
 
-FILL = """{
-  let filler = ""
-  for (let size = 1 << 23; size >= 1; size >>= 1) {
-    try {
-      localStorage.setItem("filler", filler + "x".repeat(size))
-      filler += "x".repeat(size)
-    } catch {}
-  }
-}"""
-
 
 def receive(tab, name, picture):
     label = base64.urlsafe_b64encode(name.encode()).decode().rstrip("=")
@@ -23,17 +13,13 @@ def receive(tab, name, picture):
     assert becomes_true(30, lambda: tab.film_open() == f"{name} A 0"), tab.film_open()
 
 
-def shows_notice(tab):
-    return "couldn't be saved" in tab.texts("body")[0]
-
-
 with open_browser() as browser:
     tab = Tab(browser)
     receive(tab, "Old", "444333222")
     receive(tab, "Spare", "243243243")
-    tab.run(FILL)
+    tab.fill_storage()
     receive(tab, "New", "444243222")
-    assert becomes_true(30, lambda: shows_notice(tab)), "storage isn't full"
+    assert becomes_true(30, tab.shows_notice), "storage isn't full"
     for name in ["Old", "Spare"]:
         tab.choose_film(name)
         tab.click("Remove film")

@@ -12,9 +12,10 @@ import ./keys { commands_for }
 import ./panel { Advice, ColorKey, Counts, LevelHeading }
 import ./play
 import ./removal { Question }
-import ./saved { TrySlots }
+import ./saved
 import ./sharing { BrowserCopier, Copier, LinkToCopy, link_to_open_film, open_linked_film }
-import ./shelf { FilmSlots }
+import ./shelf
+import ./slots { Slots }
 import ./stage { Stage }
 import ./target { Target }
 import ./workshop { Workshop }
@@ -73,8 +74,7 @@ fn press(event: KeyEvent) {
 
 view Page() {
   <div class="page dark" on.keydown={press(event)}>
-    <TrySlots/>
-    <FilmSlots/>
+    <Slots/>
     <TopBar/>
     <main>
       <LevelHeading/>

@@ -1,25 +1,24 @@
 // The film that's being made. Every tab shares it.
-import storage
+import json
 import worker
 import extra/undo { History }
 import ./design { Design }
 import ./finder { find_dip }
 import ./frame { Frame }
+import ./keeper
 import ./paint { Paint }
-import ./saved
 import ./verdict { Par, verdict_on }
 
 // This leaves time to show the result within 5 seconds, however slow the device is.
 const longest_search = 4.5s
-
-live slot = storage.slot("draft", Design(:square3), on.outside_change: take_in())
 
 var history = History<Design>.new()
 
 // The par that the last search found no dip for, until the draft changes.
 pub var missed_par: Par? = none
 
-pub live design = @slot.value
+live text = keeper.text_of(:draft)
+pub live design = json.try_decode<Design>(@text) else panic("it has been read")
 pub live verdict = verdict_on(@design)
 pub live can_undo = @history.can_undo()
 
@@ -37,29 +36,20 @@ pub fn change_to(changed: Design) {
   if changed == @design { return }
   drop_search()
   @history.record(@design)
-  @slot.set(changed)
+  keeper.change(:draft, json.encode(changed))
 }
 
 pub fn take_back() {
   var earlier = copy @design
   if not @history.undo(edit earlier) { return }
   drop_search()
-  @slot.set(earlier)
+  keeper.change(:draft, json.encode(earlier))
 }
 
 // An Undo here would erase what another tab has drawn since.
-fn take_in() {
+pub fn take_in() {
   @history.clear()
   drop_search()
-}
-
-// Unlike `set`, this won't erase another tab's later change.
-task save_again {
-  restart on saved.chances
-
-  if @slot.has_failed {
-    @slot.change(_ => {})
-  }
 }
 
 pub action search(par: Par) {
@@ -70,7 +60,7 @@ pub action search(par: Par) {
   found = await race(() => await find_in_worker(asked, par), () => await give_up())
 
   // A tab that was frozen meanwhile hasn't heard of other tabs' changes.
-  @slot.read_again()
+  keeper.catch_up(:draft)
   if @design != asked { return }
   if found is some(dipped) { change_to(dipped) } else { @missed_par = par }
 }

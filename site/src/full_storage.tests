@@ -103,6 +103,7 @@ test "once there's room, any step of play, save, link or removal saves all that 
 
   tab.set_storage_full(false)
   occasion.happen(tab)
+  expect not shows_notice(tab)
   before = all_shown(tab)
   tab.reload()
   expect all_shown(tab) == before

@@ -4,6 +4,7 @@ import ./advice { hint_for }
 import ./game { Outcome }
 import ./grip { Grip }
 import ./journal { Journal, Step }
+import ./keeper
 import ./point { Point }
 import ./pose { Pose }
 import ./puzzle { Puzzle, originals }
@@ -62,7 +63,7 @@ pub fn release(pointer: Int) {
 
 // Returns false if the step changes nothing.
 fn take_step(step: Step) -> ignorable Bool {
-  saved.save_all()
+  keeper.save_all()
   if not @journal.add(step) { return false }
   saved.keep_try(@puzzle, @journal)
   @is_untouched = false
@@ -98,7 +99,7 @@ pub fn dip_again() {
     open(@puzzle, Journal(@puzzle.dip()))
     saved.set_last_opened(@puzzle)
     saved.keep_try(@puzzle, @journal)
-    saved.save_all()
+    keeper.save_all()
   } else if take_step(:dip_again) {
     forget_plans()
   }
@@ -115,7 +116,7 @@ pub fn choose(choice: Puzzle) {
 pub fn receive(arrival: Puzzle) {
   if not shelf.add(arrival) { toasts.show("You already have this film.", duration: 10s) }
   choose(shelf.library.find(arrival.id) else panic("it has been added"))
-  saved.save_all()
+  keeper.save_all()
 }
 
 // Another tab may have saved the open film by another name.

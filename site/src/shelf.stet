@@ -4,10 +4,10 @@ import browser
 import json { Json }
 import storage
 import ./design { read_design }
+import ./keeper
 import ./library { Library, OwnFilm }
 import ./play
 import ./puzzle { Name, Puzzle, make_puzzle }
-import ./saved
 
 // A film's key is this and its id, which spells out its design. Its par is never stored.
 const prefix = "film/"
@@ -21,6 +21,7 @@ pub var library = with_stored_films(Library())
 // The ids of the films that `FilmSlots` has yet to save, and how often each has been added.
 var unsaved = Map<Text, Int>()
 
+pub live has_unsaved = not @unsaved.is_empty()
 live other_tabs = storage.watch(prefix, on.outside_change: take_in())
 
 // Tells other tabs the id of each film that's removed. One that has had no room for that film sees
@@ -31,7 +32,6 @@ var removals = BroadcastChannel("removed films")
 pub fn add(puzzle: Puzzle) -> Bool {
   take_in()
   is_new = @library.add(OwnFilm { puzzle, saved_at: @library.time_for_new_film(Clock.now()) })
-  saved.read_new_tries()
 
   // One that was here may have been damaged in storage since this tab read it.
   if @library.own.any(film => film.puzzle.id == puzzle.id) {
@@ -45,7 +45,7 @@ pub fn add(puzzle: Puzzle) -> Bool {
 // removed it, even if that has since been saved again by another name.
 pub fn remove(puzzle: Puzzle) -> Bool {
   take_in()
-  saved.save_all()
+  keeper.save_all()
   if @library.find(puzzle.id) != puzzle { return false }
 
   // Deleting a key needs no room.
@@ -64,7 +64,9 @@ fn drop(id: Str) {
 fn take_in() {
   @unsaved.retain((id, _) => stored_label(id) is none)
   @library = with_stored_films(@library)
-  saved.read_new_tries()
+
+  // Moving on from a removed film opens another's try, which should be the latest.
+  keeper.catch_up_on_all()
   for puzzle in @library.own_puzzles() {
     if was_removed(puzzle.id) { drop(puzzle.id) }
   }
@@ -91,9 +93,6 @@ task hear_of_removals {
 task catch_up {
   loop {
     await Window.wait_for(["visibilitychange"])
-
-    // The tries catch up first, since moving on from a removed film opens one of them.
-    await sleep(1ms)
     take_in()
   }
 }
@@ -137,7 +136,7 @@ view FilmSlot(film: OwnFilm) {
 
   // If another tab has saved this film first, its name stays.
   task save {
-    restart on saved.chances
+    restart on keeper.chances
 
     id = film.puzzle.id
     if stored_label(id) is none { @slot.set(label_of(film)) }
