@@ -12,6 +12,8 @@ It's written in Stet, whose pages are experimental. This one has only been tried
 
 Drag the wand around, tap a side's letter, press that letter's key, or use the buttons. Holding a drag, or pointing at or tabbing to a button, previews the turn. A patch that's still wrong wears a small chip of the color that it needs. Undo, Dip again and Hint are there when you're stuck, and `?` lists the keys. Opening a dialog cancels a drag, and the second half of a double click on a dialog never turns the wand.
 
+A click or tap on a turn button or a bead takes no turn if it comes within half a second, and within 20 px, of a click or tap that took one. It isn't counted, or taken later. A click comes when it's let go. Keys, drags and quick clicks in different places all count.
+
 A match earns a star, with one more for using no hint and one for making par. "Turns" is the count that decides that star: every turn of the try, with those taken back. Once a hint has been taken, "Hint used" shows beside the counts for the rest of the try. Undo goes back up to 1,000 steps.
 
 ### Tries
@@ -102,6 +104,7 @@ Within a second of each change, the verdict is the first of these that applies:
 - Only the film that the question named is removed.
 - Once there's room, your next step of play, save, link or removal saves everything that the tab holds.
 - Saving late never overwrites a later change from another tab, loses a star, or brings back a film that you removed.
+- One double click takes at most one turn.
 
 ## The rules
 
@@ -204,7 +207,7 @@ It's all in site/src.
 |-|-|
 | Rules | shape, film, slope, game, solver, advice, progress, attempt, journal, levels, sketch |
 | The workshop's rules | frame, design, paint, verdict, finder, puzzle, library, link |
-| Geometry, color and motion | point, layout, grip, pose, spectrum, shimmer, words |
+| Geometry, color and motion | point, layout, grip, double_press, pose, spectrum, shimmer, words |
 | Painting | brush, wand, marks, preview, effects, scene |
 | The rules of saving | item, holding |
 | State | play, saved, shelf, draft, keeper, slots, sounds |

@@ -15,8 +15,8 @@ const hub_radius = 0.2
 pub type Grip {
   pub readonly pointer: Int,
   pub readonly angle: F64,
+  pub readonly is_dragging: Bool = false,
   last_point: Point,
-  is_dragging: Bool = false,
 }
 
 pub fn Grip.new(pointer: Int, point: Point, angle: F64) -> Grip {

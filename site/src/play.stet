@@ -1,6 +1,7 @@
 // The film that's being played, and all that a player can do to it.
 import widgets/toasts
 import ./advice { hint_for }
+import ./double_press { is_double_press, is_soon_after }
 import ./game { Outcome }
 import ./grip { Grip }
 import ./journal { Journal, Step }
@@ -14,6 +15,8 @@ import ./shelf
 import ./sounds
 import ./wand { Wand }
 
+const double_click_pixels = 20.0
+
 pub var puzzle = saved.last_opened()
 var journal = saved.kept_try(@puzzle)
 pub var hint: Text? = none
@@ -25,6 +28,9 @@ var is_untouched = true
 // The side whose button the pointer or the focus is on.
 var aimed: Side? = none
 var grip: Grip? = none
+
+// The latest clicks and taps that took a turn.
+var turning_clicks: List<PointerEvent> = []
 
 live attempt = @journal.attempt
 pub live game = @attempt.game
@@ -55,9 +61,12 @@ pub fn drag(pointer: Int, point: Point) {
   if edit @grip is some(grip) and grip.pointer == pointer { grip.move_to(point) }
 }
 
-pub fn release(pointer: Int) {
-  if @grip?.pointer != pointer { return }
-  if @chosen is some(side) { turn(side) }
+pub fn release(event: PointerEvent) {
+  if @grip?.pointer != event.id { return }
+  if @chosen is some(side) {
+    if @grip?.is_dragging == true { turn(side) } else { turn_by_click(side, event) }
+  }
+
   let_go()
 }
 
@@ -75,6 +84,15 @@ pub fn turn(side: Side) {
   forget_plans()
   sounds.drip()
   if @game.outcome() == :matched { saved.record_match(@puzzle, @stars) }
+}
+
+// A turn brings another side's button or bead under the pointer, for a double click to turn too.
+pub fn turn_by_click(side: Side, click: PointerEvent) {
+  if not @game.can_turn(side) { return }
+  if @turning_clicks.any(earlier => is_double_press(earlier, click, double_click_pixels)) { return }
+  @turning_clicks.retain(earlier => is_soon_after(earlier, click))
+  @turning_clicks.push(click)
+  turn(side)
 }
 
 // Once the game has changed, whatever the player was about to do no longer applies.

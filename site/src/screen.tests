@@ -63,9 +63,12 @@ pub fn film_colors(tab: BrowserTab) -> Text {
   colors_on(tab, css("#film"))
 }
 
-// Presses the buttons for some sides, such as "BD".
+// Presses the buttons for some sides, such as "BD", slowly enough that no two are a double click.
 pub fn turn(tab: BrowserTab, letters: Str) {
-  for letter in letters.chars { tab.click("Turn {letter} down") }
+  for letter in letters.chars {
+    wait(510ms)
+    tab.click("Turn {letter} down")
+  }
 }
 
 pub fn turns_taken(tab: BrowserTab) -> Text { tab.texts(css(".counts dd"))[1] }

@@ -1,14 +1,14 @@
 // The large canvas, where the player's wand is.
 import browser
 import ./brush { unit_size }
+import ./double_press { is_double_press }
 import ./play
 import ./point { Point }
 import ./scene { paint_scene }
 import ./wand { new_sheet }
 import ./words { columns_in_words }
 
-// Two presses that come this soon and this close together are one double click or tap.
-const double_press_ms = 500.0
+// A press on the wand that's this close to one on a dialog may be the same double click or tap.
 const double_press_pixels = 40.0
 
 // The latest press on something that covered the wand.
@@ -23,7 +23,7 @@ pub view Stage() {
     aria-label="The film, with side {play.game.lowest.letter} lowest. Its columns are {@columns}."
     on.pointerdown={grab(event)}
     on.pointermove={play.drag(event.id, point_of(event))}
-    on.pointerup={play.release(event.id)}
+    on.pointerup={play.release(event)}
     on.pointercancel={play.let_go()}
     on.mount={await animate(element)}
   ></canvas>
@@ -34,13 +34,11 @@ pub fn note_press_over_wand(event: PointerEvent) { @press_over_wand = event }
 // The first half of a double click may have closed a dialog. Stet keeps the second half from a
 // button that lay behind it, but not from a canvas.
 fn grab(event: PointerEvent) {
-  if @press_over_wand is some(first) and is_double_press(first, event) { return }
-  if event.button == 0 { play.grab(event.id, point_of(event)) }
-}
+  if @press_over_wand is some(first) and is_double_press(first, event, double_press_pixels) {
+    return
+  }
 
-fn is_double_press(first: PointerEvent, second: PointerEvent) -> Bool {
-  distance = (second.client_x - first.client_x).hypot(second.client_y - first.client_y)
-  second.time_stamp - first.time_stamp < double_press_ms and distance < double_press_pixels
+  if event.button == 0 { play.grab(event.id, point_of(event)) }
 }
 
 // A release is never reported if it comes while a menu or another window has the pointer.

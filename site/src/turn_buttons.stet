@@ -1,7 +1,7 @@
 // A button for each side that can be brought down.
 import icons { Icon }
 import ./play
-import ./shape { Shape }
+import ./shape { Shape, Side }
 
 // The buttons run from left to right in the order that their sides do on the screen.
 table turns_of(shape: Shape) -> List<Int> {
@@ -13,6 +13,11 @@ pub view TurnButtons() {
   <div class="turns" role="group" aria-label="Turn the wand">
     for notches in turns_of(play.shape) { <TurnButton notches={notches}/> }
   </div>
+}
+
+// Enter and Space click a button too, but the browser doesn't count those clicks.
+fn press(side: Side, event: PointerEvent) {
+  if event.click_count == 0 { play.turn(side) } else { play.turn_by_click(side, event) }
 }
 
 view TurnButton(notches: Int) {
@@ -28,7 +33,7 @@ view TurnButton(notches: Int) {
     on.pointerleave={play.aim(none)}
     on.focus={play.aim(@side)}
     on.blur={play.aim(none)}
-    on.click={play.turn(@side)}
+    on.click={press(@side, event)}
   >
     <strong>"{@side.letter} down"</strong>
     <small>
