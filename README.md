@@ -45,6 +45,8 @@ Every hint costs the star, and each says what to do. It changes neither the film
 
 Every color carries its number. In the gallery's pictures, that's in type of at least 10 px with a contrast of at least 3 to 1, in windows from 320 px wide. The gallery may scroll down, but never sideways.
 
+If the browser's graphics are reset, the wand and the target are back within a second of their being restored, and the try is as it was.
+
 The game isn't meant to be playable by ear. A screen reader gets each patch's number and the warnings of a pop, but those words leave out the threads.
 
 ## The workshop

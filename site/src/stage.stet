@@ -59,7 +59,7 @@ fn animate(canvas: HTMLCanvasElement) {
   sheet = new_sheet()
   loop {
     _ = await Window.next_frame()
-    play.wand.shade(sheet, play.pose.thicknesses, play.pose.seconds)
+    sheet.put_image_data(play.wand.shading(play.pose.thicknesses, play.pose.seconds), 0, 0)
     paint_scene(pen, sheet.canvas)
   }
 }

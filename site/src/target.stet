@@ -24,10 +24,10 @@ pub view Target() {
 fn follow_the_wand(canvas: HTMLCanvasElement) {
   pen = canvas.get_context("2d") else return
   (wand, thicknesses) = (play.wand, play.game.target.map(units => F64(units)))
-  sheet = new_sheet()
-  wand.shade(sheet, thicknesses, 0.0)
+  (sheet, shading) = (new_sheet(), wand.shading(thicknesses, 0.0))
   loop {
     angle = play.pose.angle
+    sheet.put_image_data(shading, 0, 0)
     begin_picture(pen)
     wand.paint_film(pen, sheet.canvas, angle)
     paint_numbers(pen, wand.layout, angle, thicknesses, 0.44)

@@ -16,20 +16,15 @@ pub fn Wand.new(film: Film) -> Wand {
   Wand { shimmer: Shimmer(film, layout), layout }
 }
 
-// The small canvas on which a film is shaded, before it's stretched over the wand.
+// The small canvas on which a film is shaded, before it's stretched over the wand. A reset of the
+// browser's graphics wipes it, so put the shading on it for each frame.
 pub fn new_sheet() -> OffscreenCanvasRenderingContext2D {
   OffscreenCanvas(resolution, resolution).get_context("2d")
     else panic("a new canvas has a 2D context")
 }
 
-pub fn Wand.shade(
-  self,
-  sheet: OffscreenCanvasRenderingContext2D,
-  thicknesses: [F64],
-  seconds: F64,
-) {
-  pixels = Uint8ClampedArray(@shimmer.pixels(thicknesses, seconds))
-  sheet.put_image_data(ImageData(pixels, resolution), 0, 0)
+pub fn Wand.shading(self, thicknesses: [F64], seconds: F64) -> ImageData {
+  ImageData(Uint8ClampedArray(@shimmer.pixels(thicknesses, seconds)), resolution)
 }
 
 pub fn Wand.paint_film(self, pen: CanvasRenderingContext2D, sheet: OffscreenCanvas, angle: F64) {
