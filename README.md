@@ -5,6 +5,7 @@ A puzzle on a 2D canvas. A soap film's color shows its thickness. Turn the wand 
     stet run --watch    # serves the page, and prints its address
     stet prove          # proves the claims
     stet test           # runs the tests, most of which need Chromium
+    stet test --scripts # also runs those in test/, which need Python 3 too
 
 It's written in Stet, whose pages are experimental. This one has only been tried in Chromium. The tests that read painted numbers and letters need DejaVu Sans to be the system's font.
 
@@ -162,6 +163,12 @@ A try is saved as the list of its steps, and is brought back by playing them aga
 - Steps that end in a match, or that include one that play would have refused, give a fresh try. Any others are played in full.
 - That the page saves every step, reads back the right film's, and starts afresh at a dip after a match is only tested.
 
+**Changes that had no room** (holding.stet)
+
+- Once a tab has seen that another has saved a change to the same thing, it shows that change, and has nothing left to save over it.
+- While storage stays as it was, or is emptied, the tab goes on showing its own change. It holds that until storage has it, or until it hears of another tab's, which it holds instead.
+- That a tab looks before each save, hears of every change, and tries again at each step, save, link or removal is only tested.
+
 **The workshop and links** (design.stet, verdict.stet, puzzle.stet, link.stet)
 
 - Every film that can be played can be matched in its par, and in no fewer turns. That covers the 18, and those from the workshop, from storage and from links. No par is ever stored or sent: it's worked out from the film.
@@ -189,12 +196,14 @@ Many tests compare the game with model.tests, a plain version that shares only t
 - **Levels and hints.** On each of the 18 films, the solver's route is as long as its par, and following the hints on the page wins in that par. On five small films, a hint's count of Undos agrees with the model's.
 - **Undo and Dip again.** Generated runs of turns, hints, Undos and dips agree with the model. On four films, so do the page's counts, warnings, buttons, endings, stars and words for screen readers, after each key of a long, partly random session, which has reloads and visits to another film.
 - **Saving.** Generated tries that are saved and resumed after each step agree with the model. On the page, tries and stars outlast reloads, other tabs, damage to another try, and storage that was full for a while. The last version's saves load. The gallery marks the films in progress, and no others.
+- **Full storage.** After each kind of step, save, link or removal, a reload shows all that a tab held. In written and random sessions of two tabs, while storage fills and empties, the last change to each thing is kept, no star is lost, and the notice goes. Scripts use up the browser's real quota, and freeze a tab that holds changes. A browser has no lock on its storage, so of two changes within a few milliseconds, either may count as the later.
 - **The workshop.** On generated drafts, the marked pool, the par, the ids and found dips agree with the model. A dip is found for each of the 18. On the page, each wand's numbers and threads are read back at 320 px, and it's painted by mouse, finger and keys. A search's result gives way to a stroke, an Undo, another tab or a later search.
 - **Your films and links.** Films, tries and stars outlast other tabs, a damaged film or draft, and storage that was full for a while. A hundred films are listed in order. A link opens in another browser, is shown if copying is refused, and is itself refused if it's cut short anywhere in its film or its name.
 - **Removing.** The question is answered by mouse, finger and keys, and never by a double press, even where Remove appears under the pointer. A removed film stays out through reloads and full storage, and in tabs that are asking about it, that slept, or that had no room to save it. An answer that comes before news of another tab's removal removes nothing else. A film that comes back is last, with its new name, its try and its stars.
 - **Colors and threads.** On every film, after one turn, each patch's color and each border between patches is read back from both canvases. Liquid falls straight down the screen, and stops where the threads are laid out. Each picture in the gallery has its film's goals, as colors and as numbers. The numbers' size and contrast are read from the markup, and the gallery fits seven widths from 320 to 1280 px.
 - **Numbers.** Figures are read from the pixels, by lightness alone, and ink counts only at a contrast of 3 to 1. That covers patches of 1 to 10 units, targets, chips, a pop's zeros and a preview's "before→after". It's done on a few positions, with both shapes of wand, in a desktop's window. The beads' letters are read in the same way.
-- **Controls.** Drags, taps and a preview's arrows work on both shapes of wand. The buttons, keys, interrupted touches and saving work. With a mouse or a finger, neither a double press on a dialog nor a hold that a dialog interrupts takes a turn.
+- **Controls.** Drags, taps and a preview's arrows work on both shapes of wand. The buttons, keys, interrupted touches and saving work. With a mouse or a finger, neither a double press on a dialog nor a hold that a dialog interrupts takes a turn. In random runs of clicks, taps, drags and keys, on a button and on a bead, just the clicks that the rule names take no turn.
+- **Graphics.** A script crashes Chromium's GPU process, and every canvas looks as it did before, on both shapes of wand.
 - **Layout.** In 30 windows from 320 by 256 to 1280 by 800, the whole wand fits and leaves room for a finger to scroll. A phone that's held sideways shows the wand, the target and the turns together.
 
 Speeds were measured by hand, in Chromium on a desktop, and no test times them. On the largest wands, a hint or a verdict took under 0.1 s, and the slowest search for a dip took 0.8 s. With 100 films of par 6 on the larger round wand, the page opened in about 0.6 s and the gallery in 0.4 s, and removing one took about 0.1 s. A slow phone may take longer. That a search stops after 4.5 s, and runs on the page if its worker can't be loaded, was also checked by hand.
