@@ -1,4 +1,5 @@
 """Drives the built page in a real Chromium, for what a page test can't bring about."""
+import base64
 import contextlib
 import functools
 import http.server
@@ -99,8 +100,25 @@ class Tab:
         self.click("Films")
         self.click(name)
 
+    def receive(self, name, picture):
+        """Opens a link to a film of 3 by 3 that's one pool, and is dipped with all 3s."""
+        label = base64.urlsafe_b64encode(name.encode()).decode().rstrip("=")
+        self.run(f"location.hash = '{label}.square3-aaaaaaaaa-333333333-{picture}'")
+        assert becomes_true(30, lambda: self.film_open() == f"{name} A 0"), self.film_open()
+
+    def gallery(self):
+        """The gallery's total of stars, and the names in "Your films"."""
+        self.click("Films")
+        assert becomes_true(30, lambda: self.texts("#own")), "the gallery didn't open"
+        shown = self.texts("dialog > p")[0], self.texts("#own .name")
+        self.click("Close")
+        return shown
+
     def fill_storage(self):
         self.run(FILL)
+
+    def free_characters(self, count):
+        self.run(f"localStorage.filler = localStorage.filler.slice({count})")
 
     def make_room(self):
         self.run("localStorage.removeItem('filler')")

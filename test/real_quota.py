@@ -1,24 +1,17 @@
 #!/usr/bin/env python3
-"""With the browser's own quota used up, removing films makes the room for one that had none."""
-import base64
+"""With the browser's own quota used up, a film that had no room gets the first that's made."""
 import sys
 
 sys.dont_write_bytecode = True
 from chromium import Tab, becomes_true, open_browser
 
-
-def receive(tab, name, picture):
-    label = base64.urlsafe_b64encode(name.encode()).decode().rstrip("=")
-    tab.run(f"location.hash = '{label}.square3-aaaaaaaaa-333333333-{picture}'")
-    assert becomes_true(30, lambda: tab.film_open() == f"{name} A 0"), tab.film_open()
-
-
+# Removing films makes the room.
 with open_browser() as browser:
     tab = Tab(browser)
-    receive(tab, "Old", "444333222")
-    receive(tab, "Spare", "243243243")
+    tab.receive("Old", "444333222")
+    tab.receive("Spare", "243243243")
     tab.fill_storage()
-    receive(tab, "New", "444243222")
+    tab.receive("New", "444243222")
     assert becomes_true(30, tab.shows_notice), "storage isn't full"
     for name in ["Old", "Spare"]:
         tab.choose_film(name)
@@ -27,6 +20,17 @@ with open_browser() as browser:
         assert becomes_true(30, lambda: tab.film_open() != f"{name} A 0"), f"{name} is still open"
 
     tab.load()
-    tab.click("Films")
-    assert becomes_true(30, lambda: tab.texts("#own"))
-    assert tab.texts("#own .name") == ["1. New"], tab.texts("#own .name")
+    assert tab.gallery()[1] == ["1. New"], tab.gallery()
+
+# There's room for the film or for both tries, but not for all three.
+with open_browser() as browser:
+    tab = Tab(browser)
+    tab.fill_storage()
+    tab.click("Turn C down")
+    tab.receive("New", "444243222")
+    tab.free_characters(100)
+    tab.click("Turn C down")
+    assert tab.film_open() == "New C 1" and tab.shows_notice(), tab.film_open()
+    tab.load()
+    assert tab.film_open() == "Sunset A 0", tab.film_open()
+    assert tab.gallery()[1] == ["1. New"], tab.gallery()

@@ -28,6 +28,19 @@ test "hints lead to the match a turn at a time, and cost a star" with test_tabs 
   expect tab.is_disabled("Hint")
 }
 
+test "a hint stays if its film is chosen again, but not after a visit to another" with test_tabs {
+  set_time_limit(120s)
+  tab = open_game()
+  choose_film(tab, "Undertow")
+  tab.click("Hint")
+  choose_film(tab, "Undertow")
+  expect tab.texts(css(".advice")) == ["Turn side C down. The match is 2 turns away."]
+  for film in ["Sash", "Undertow"] { choose_film(tab, film) }
+  expect tab.texts(css(".advice"))
+    == ["Each turn, a patch passes 1 unit downhill, or 2 if it holds 4 or more."]
+  expect tab.is_visible("Hint used")
+}
+
 test "the hints alone win every film in its par" with test_tabs {
   set_time_limit(5m)
   tab = open_game()

@@ -116,3 +116,15 @@ fn Hand.drag_down(self, tab: BrowserTab, spot: Spot) {
     tab.pointer_up()
   }
 }
+
+test "a click 30 px along a turn button counts, and so do both halves of a double click on Undo" {
+  (tab, _) = open_film("Undertow", "")
+  tab.resize(1280, 800)
+  spot = button_spot(tab, "B")
+  Hand.mouse.click(tab, spot)
+  wait(200ms)
+  Hand.mouse.click(tab, Spot { ..spot, x: spot.x - 30.0 })
+  expect film_open(tab) == "Undertow C 2"
+  tab.double_click("Undo")
+  expect film_open(tab) == "Undertow A 2"
+}

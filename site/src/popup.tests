@@ -180,3 +180,17 @@ test "a double press on Remove film doesn't answer, even where Remove appears un
   hand.tap(tab, place)
   expect tab.is_visible("Film removed.")
 }
+
+test "a press that closes a dialog guards a bead 30 px away, but not one 50 px away" {
+  (above, shown) = each((30.0, "Undertow A 0"), (50.0, "Undertow D 1"))
+  (tab, _) = open_film("Undertow", "")
+  tab.resize(1280, 800)
+  tab.click("How to play")
+  wait(600ms)
+  bead = bead_in_window(tab, 3, 4)
+  Hand.mouse.tap(tab, (bead.0, bead.1 - above))
+  expect not tab.is_visible(role(:dialog))
+  wait(200ms)
+  Hand.mouse.tap(tab, bead)
+  expect film_open(tab) == shown
+}

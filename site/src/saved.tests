@@ -1,4 +1,5 @@
 import test_tabs { BrowserTab, css, open_blank_tab, role, wait }
+import time
 import ./making { copy_link, film_open, make_film, open_slow_game }
 import ./screen { choose_film, film_colors, open_game, turn, turns_taken }
 
@@ -251,4 +252,38 @@ test "however a film is chosen, and whatever was open, it's the last opened and 
       expect film_open(tab) == "{name} C 1" and tab.is_visible("Hint used")
     }
   }
+}
+
+test "dipping again after a match makes its film the last opened, though the match doesn't" {
+  set_time_limit(120s)
+  (first, second) = (open_slow_game(), open_slow_game())
+  choose_film(second, "Crown")
+  turn(first, "B")
+  expect film_open(open_slow_game()) == "Crown A 0"
+  first.click("Dip again")
+  expect film_open(open_slow_game()) == "Sunset A 0"
+}
+
+test "everything is stored under the key and in the form that it always was" {
+  set_time_limit(120s)
+  id = "square3-aaaaaaaaa-333333333-444243222"
+  tab = open_slow_game()
+  turn(tab, "B")
+  tab.visit("/#TmV3.{id}")
+  for key in ["h", "c", "r", "z"] { tab.press(key) }
+  tab.click("Mute")
+  tab.click("Edit a copy")
+
+  expect tab.stored_keys(:local).sorted()
+    == ["draft", "film/{id}", "muted", "progress", "try/Sunset", "try/{id}"]
+  expect tab.stored(:local, "progress") == `{"best":{"Sunset":3},"current_level":"` + id + `"}`
+  expect tab.stored(:local, "try/Sunset") == `[{"turn":"b"}]`
+  expect tab.stored(:local, "try/{id}") == `["hint",{"turn":"c"},"dip_again","undo"]`
+  expect tab.stored(:local, "muted") == "true"
+  expect tab.stored(:local, "draft")
+    == `{"frame":"square3","pools":[0,0,0,0,0,0,0,0,0],`
+      + `"dip":[3,3,3,3,3,3,3,3,3],"picture":[4,4,4,2,4,3,2,2,2]}`
+  label = tab.stored(:local, "film/{id}") else panic("the film is saved")
+  saved_at = label.strip_prefix(`{"name":"New","saved_at":"`)?.strip_suffix(`"}`)
+  expect saved_at is some(moment) and time.parse(moment) is not none
 }
