@@ -14,6 +14,9 @@ const longest_search = 4.5s
 
 var history = History<Design>.new()
 
+// How many of other tabs' changes came before `history` began.
+var outside_changes_before = 0
+
 // The par that the last search found no dip for, until the draft changes.
 pub var missed_par: Par? = none
 
@@ -46,8 +49,16 @@ pub fn take_back() {
   keeper.change(:draft, json.encode(earlier))
 }
 
-// An Undo here would erase what another tab has drawn since.
-pub fn take_in() {
+task follow_outside_changes {
+  restart on keeper.times_changed_outside(:draft)
+
+  end_history_if_changed_outside()
+}
+
+// An Undo, or a search's result, would erase what another tab has drawn since.
+fn end_history_if_changed_outside() {
+  if @outside_changes_before == keeper.times_changed_outside(:draft) { return }
+  @outside_changes_before = keeper.times_changed_outside(:draft)
   @history.clear()
   drop_search()
 }
@@ -60,7 +71,8 @@ pub action search(par: Par) {
   found = await race(() => await find_in_worker(asked, par), () => await give_up())
 
   // A tab that was frozen meanwhile hasn't heard of other tabs' changes.
-  keeper.catch_up(:draft)
+  keeper.reread(:draft)
+  end_history_if_changed_outside()
   if @design != asked { return }
   if found is some(dipped) { change_to(dipped) } else { @missed_par = par }
 }

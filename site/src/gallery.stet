@@ -5,6 +5,7 @@ import ./popup { Popup }
 import ./progress { most_stars }
 import ./puzzle { Puzzle, originals }
 import ./saved
+import ./saved_stars
 import ./shelf
 import ./spectrum { band_of }
 import ./stars { Stars }
@@ -28,13 +29,13 @@ pub view Gallery(on.close) {
 }
 
 fn star_total(puzzles: [Puzzle]) -> Text {
-  "{puzzles.sum(puzzle => saved.stars(puzzle))} of {puzzles.size * most_stars}"
+  "{puzzles.sum(puzzle => saved_stars.best(puzzle))} of {puzzles.size * most_stars}"
 }
 
 view Films(puzzles: [Puzzle], on.chosen) {
   <div class="films">
     for index, puzzle in puzzles key puzzle.id {
-      stars = saved.stars(puzzle)
+      stars = saved_stars.best(puzzle)
       is_begun = saved.kept_try(puzzle).attempt.effort.is_spent()
       mark = if is_begun { ", in progress" } else { "" }
       <button

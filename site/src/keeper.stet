@@ -1,33 +1,29 @@
-// Keeps this tab's items and storage in step, and holds the changes that have no room.
-import browser
-import json { Json }
-import ./draft
+// Keeps this tab's copy of each item, and holds a change until it's saved or another tab makes a
+// later one.
 import ./holding { Holding }
 import ./item { Item, item_at }
-import ./saved
-
-data News { item: Item, text: Text }
-News is Json
+import ./news
 
 var holdings = Map.of(stored_items(), item => (item, Holding(stored_text(item) else item.blank())))
 
 // How often this tab has changed each item.
 var changes = Map<Item, Int>()
 
+// How often each item has taken another tab's change in place of this tab's copy.
+var outside_changes = Map<Item, Int>()
+
 // How many chances there have been to save what had no room. Whatever saves tries again at each.
 pub var chances = 0
-
-// Tells other tabs of the changes that storage won't show them: one that has no room, and one that
-// leaves it as it was. They'd otherwise save an earlier change over it.
-var other_tabs = BroadcastChannel("changes")
 
 pub live unsaved_items = @holdings.keys().filter(item => @holdings[item].unsaved is not none)
 
 pub fn text_of(item: Item) -> Text { @holdings.get(item)?.text() else item.blank() }
 
+pub fn times_changed_outside(item: Item) -> Int { @outside_changes.get(item) else 0 }
+
 pub fn change(item: Item, text: Str) {
-  catch_up(item)
-  if text == @holdings[item].stored { announce(item, text) }
+  reread(item)
+  if text == @holdings[item].stored { news.tell_of_change(item, text) }
   @holdings[item].change(text)
   @changes.get_or_insert(item, 0) += 1
 }
@@ -41,29 +37,37 @@ pub helper saver(item: Item, on.save) {
   task save {
     restart on @changes[item], @chances
 
-    catch_up(item)
+    reread(item)
     text = copy (@holdings[item].unsaved else return)
     on.save()
     if stored_text(item) == text {
       @holdings[item] = Holding(text)
     } else if @last_announced != @changes[item] {
       @last_announced = @changes[item]
-      announce(item, text)
+      news.tell_of_change(item, text)
     }
   }
 }
 
-fn announce(item: Item, text: Str) { @other_tabs.post_message(json.encode(News { item, text })) }
+pub fn reread(item: Item) { see(item, Storage.get(:local, item.key())) }
 
-fn stored_items() -> List<Item> { Storage.keys(:local).filter_map(key => item_at(key)) }
+pub fn reread_all() {
+  for item in Set.of(@holdings.keys() + stored_items()) { reread(item) }
+}
 
-fn stored_text(item: Item) -> Text? { item.read(try Storage.get(:local, item.key())) }
+// Takes in what another tab has put under an item's key. That counts as a change even if it has
+// been undone since, as it may be for a tab that was frozen.
+pub fn see_change(item: Item, under_key: Text?) {
+  see(item, under_key)
+  reread(item)
+}
 
-pub fn catch_up(item: Item) { see(item, Storage.get(:local, item.key())) }
-
-pub fn catch_up_on_all() {
-  for item in Set.of(@holdings.keys() + stored_items()) { catch_up(item) }
-  saved.take_in_stars()
+// Takes in news of another tab's change, which storage doesn't show.
+pub fn hear(item: Item, text: Str) {
+  reread(item)
+  if @holdings[item].unsaved is not none { note_outside_change(item) }
+  @holdings[item].hear(text)
+  reread(item)
 }
 
 // If an item is damaged, the tab holds on to the last text that it could read.
@@ -76,30 +80,11 @@ fn see(item: Item, under_key: Text?) {
   }
 
   @holdings[item] = holding
-  if item == :draft and holding.stored != before and holding.unsaved is none { draft.take_in() }
+  if holding.stored != before and holding.unsaved is none { note_outside_change(item) }
 }
 
-task follow_other_tabs {
-  window.on_storage(event => {
-    item = item_at(event.key else return catch_up_on_all()) else return
+fn note_outside_change(item: Item) { @outside_changes.get_or_insert(item, 0) += 1 }
 
-    // This change counts even if it has been undone since, as it may be for a tab that was frozen.
-    see(item, event.new_value)
-    catch_up(item)
-    if item == :last_opened { saved.take_in_stars() }
-  })
+fn stored_items() -> List<Item> { Storage.keys(:local).filter_map(key => item_at(key)) }
 
-  @other_tabs.on_message(event => {
-    news = json.try_decode<News>(event.data?.as_text() else return) else return
-    catch_up(news.item)
-    if news.item == :draft and @unsaved_items.has(:draft) { draft.take_in() }
-    @holdings[news.item].hear(news.text)
-    catch_up(news.item)
-  })
-
-  // A tab in the back/forward cache doesn't hear of other tabs' saves.
-  loop {
-    await Window.wait_for(["visibilitychange"])
-    catch_up_on_all()
-  }
-}
+fn stored_text(item: Item) -> Text? { item.read(try Storage.get(:local, item.key())) }

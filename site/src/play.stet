@@ -10,6 +10,7 @@ import ./point { Point }
 import ./pose { Pose }
 import ./puzzle { Puzzle, originals }
 import ./saved
+import ./saved_stars
 import ./shape { Side }
 import ./shelf
 import ./sounds
@@ -83,7 +84,7 @@ pub fn turn(side: Side) {
   if not take_step(:turn(side)) { return }
   forget_plans()
   sounds.drip()
-  if @game.outcome() == :matched { saved.record_match(@puzzle, @stars) }
+  if @game.outcome() == :matched { saved_stars.record(@puzzle, @stars) }
 }
 
 // A turn brings another side's button or bead under the pointer, for a double click to turn too.

@@ -8,6 +8,7 @@ import ./keeper
 import ./library { Library, OwnFilm }
 import ./play
 import ./puzzle { Name, Puzzle, make_puzzle }
+import ./saved_stars
 
 // A film's key is this and its id, which spells out its design. Its par is never stored.
 const prefix = "film/"
@@ -66,7 +67,8 @@ fn take_in() {
   @library = with_stored_films(@library)
 
   // Moving on from a removed film opens another's try, which should be the latest.
-  keeper.catch_up_on_all()
+  keeper.reread_all()
+  saved_stars.reread()
   for puzzle in @library.own_puzzles() {
     if was_removed(puzzle.id) { drop(puzzle.id) }
   }

@@ -10,6 +10,7 @@ import ./item { Item }
 import ./keeper { saver }
 import ./progress { Progress }
 import ./saved
+import ./saved_stars
 import ./shelf { FilmSlots }
 
 const full_notice = "Your changes couldn't be saved on this device."
@@ -17,7 +18,7 @@ const full_notice = "Your changes couldn't be saved on this device."
 // If there's only room for some of these, the first get it.
 pub view Slots() {
   <FilmSlots/>
-  if saved.has_unsaved_stars { <StarSlot/> }
+  if saved_stars.has_unsaved { <StarSlot/> }
   for item in keeper.unsaved_items key item.key() {
     match item {
       :draft => <DraftSlot/>
@@ -34,8 +35,7 @@ view StarSlot() {
   task save {
     restart on keeper.chances
 
-    @slot.set(saved.pooled_progress())
-    saved.take_in_stars()
+    saved_stars.save(pooled => @slot.set(pooled))
   }
 }
 
@@ -54,8 +54,9 @@ view LastOpenedSlot() {
   live _saver = saver(:last_opened, on.save: save())
 
   fn save() {
-    @slot.set(Progress { ..saved.pooled_progress(), current_level: keeper.text_of(:last_opened) })
-    saved.take_in_stars()
+    saved_stars.save(pooled => {
+      @slot.set(Progress { ..pooled, current_level: keeper.text_of(:last_opened) })
+    })
   }
 }
 
@@ -67,7 +68,7 @@ view TrySlot(saved_as: Str) {
 // Stet leaves its notice up if a slot that failed has gone.
 task withdraw_notice {
   run while keeper.unsaved_items.is_empty()
-    and not saved.has_unsaved_stars
+    and not saved_stars.has_unsaved
     and not shelf.has_unsaved
   restart on notices.all
 

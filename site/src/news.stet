@@ -1,0 +1,16 @@
+// Tells other tabs what storage won't show them. other_tabs.stet listens on these channels.
+import browser
+import json { Json }
+import ./item { Item }
+
+pub data Change { item: Item, text: Text }
+pub Change is Json
+
+// A page doesn't hear its own news, so long as it sends and listens on the same channel object.
+pub var changes = BroadcastChannel("changes")
+
+// This is for a change that has no room, or that leaves storage as it was. Other tabs would
+// otherwise save an earlier change over it.
+pub fn tell_of_change(item: Item, text: Str) {
+  @changes.post_message(json.encode(Change { item, text }))
+}
