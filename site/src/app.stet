@@ -9,7 +9,6 @@ import ./draft
 import ./gallery { Gallery }
 import ./help { Help }
 import ./keys { commands_for }
-import ./other_tabs
 import ./panel { Advice, ColorKey, Counts, LevelHeading }
 import ./play
 import ./removal { Question }
@@ -30,8 +29,6 @@ type OpenPopup = nothing | gallery | help | workshop | link(Text)
 
 var open_popup = OpenPopup.nothing
 var listener = shortcuts.Listener()
-
-live _following = other_tabs.follow()
 
 fn move_on() {
   if play.next_puzzle is some(next) { play.choose(next) } else { @open_popup = :gallery }

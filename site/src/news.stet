@@ -8,9 +8,13 @@ pub Change is Json
 
 // A page doesn't hear its own news, so long as it sends and listens on the same channel object.
 pub var changes = BroadcastChannel("changes")
+pub var removals = BroadcastChannel("removed films")
 
 // This is for a change that has no room, or that leaves storage as it was. Other tabs would
 // otherwise save an earlier change over it.
 pub fn tell_of_change(item: Item, text: Str) {
   @changes.post_message(json.encode(Change { item, text }))
 }
+
+// A tab that has had no room for that film sees no change in storage, and would save it later.
+pub fn tell_of_removal(id: Str) { @removals.post_message(id) }

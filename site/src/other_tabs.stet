@@ -1,27 +1,45 @@
 // Hears what other tabs have saved, and passes it down to whatever keeps that thing in this tab.
 import browser
 import json
+import storage
 import ./item { item_at }
 import ./keeper
 import ./news
+import ./play
 import ./saved_stars
+import ./shelf
 
-pub helper follow() {
-  task listen {
-    window.on_storage(event => see_change(event))
-    news.changes.on_message(event => hear_of_change(event.data?.as_text() else return))
+live _films = storage.watch(shelf.prefix, on.outside_change: catch_up())
 
-    // A tab that's frozen, or in the back/forward cache, doesn't hear of other tabs' saves.
-    loop {
-      await Window.wait_for(["visibilitychange"])
-      reread_items_and_stars()
-    }
+task listen {
+  window.on_storage(event => see_change(event))
+  news.changes.on_message(event => hear_of_change(event.data?.as_text() else return))
+  news.removals.on_message(event => hear_of_removal(event.data?.as_text() else return))
+
+  // A tab that's frozen, or in the back/forward cache, doesn't hear of other tabs' saves.
+  loop {
+    await Window.wait_for(["visibilitychange"])
+    catch_up()
   }
+}
+
+// Rereads all of storage. The items come first, since moving on from a removed film opens another's
+// try, which should be the latest.
+pub fn catch_up() {
+  keeper.reread_all()
+  saved_stars.reread()
+  shelf.reread()
+  for id in shelf.removed_elsewhere() {
+    play.move_on_from(id)
+    shelf.forget(id)
+  }
+
+  play.take_listed_name()
 }
 
 fn see_change(event: StorageEvent) {
   // There's no key if all of storage has been cleared.
-  key = event.key else return reread_items_and_stars()
+  key = event.key else return catch_up()
   if item_at(key) is some(item) { keeper.see_change(item, event.new_value) }
   if key == "progress" { saved_stars.reread() }
 }
@@ -31,7 +49,7 @@ fn hear_of_change(message: Str) {
   keeper.hear(change.item, change.text)
 }
 
-fn reread_items_and_stars() {
-  keeper.reread_all()
-  saved_stars.reread()
+// Storage decides whether the film goes, since it may have been saved again before this news came.
+fn hear_of_removal(id: Str) {
+  if shelf.cancel_save(id) { catch_up() }
 }

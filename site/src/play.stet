@@ -1,5 +1,4 @@
 // The film that's being played, and all that a player can do to it.
-import widgets/toasts
 import ./advice { hint_for }
 import ./double_press { is_double_press, is_soon_after }
 import ./game { Outcome }
@@ -131,11 +130,9 @@ pub fn choose(choice: Puzzle) {
   if choice != @puzzle or kept.steps != @journal.steps { open(choice, kept) }
 }
 
-// Opens a film that has been made or sent. It's added unless it's here already, under any name.
-pub fn receive(arrival: Puzzle) {
-  if not shelf.add(arrival) { toasts.show("You already have this film.", duration: 10s) }
-  choose(shelf.library.find(arrival.id) else panic("it has been added"))
-  keeper.save_all()
+// The open film is always one that's listed, so this comes before the shelf lets a film go.
+pub fn move_on_from(id: Str) {
+  if @puzzle.id == id { choose(shelf.library.in_place_of(id)) }
 }
 
 // Another tab may have saved the open film by another name.

@@ -1,8 +1,8 @@
 // Asks before one of the player's own films is removed.
 import widgets/dialog { ConfirmDialog }
 import widgets/toasts
+import ./own_films
 import ./play
-import ./shelf
 import ./stage { note_press_over_wand }
 
 pub action ask() {
@@ -14,7 +14,7 @@ pub action ask() {
   play.let_go()
   question = "Remove “{named.name}”?"
   if await dialog.confirm(question, accept: "Remove", decline: "Keep", is_destructive: true) {
-    if shelf.remove(named) { toasts.show("Film removed.", kind: :success) }
+    if own_films.remove(named) { toasts.show("Film removed.", kind: :success) }
   }
 }
 

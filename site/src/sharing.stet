@@ -3,6 +3,7 @@ import browser
 import router
 import widgets/toasts
 import ./link { fragment_for, read_fragment }
+import ./own_films
 import ./play
 import ./popup { Popup }
 
@@ -35,7 +36,7 @@ pub fn open_linked_film() -> Bool {
     return false
   }
 
-  play.receive(puzzle)
+  own_films.receive(puzzle)
   true
 }
 

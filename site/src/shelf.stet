@@ -1,37 +1,28 @@
 // Keeps the player's own films in the browser. Each has a key of its own, so neither another tab's
 // save nor damage to one can cost another.
-import browser
 import json { Json }
 import storage
 import ./design { read_design }
 import ./keeper
 import ./library { Library, OwnFilm }
-import ./play
+import ./news
 import ./puzzle { Name, Puzzle, make_puzzle }
-import ./saved_stars
 
 // A film's key is this and its id, which spells out its design. Its par is never stored.
-const prefix = "film/"
+pub const prefix = "film/"
 
 data Label { name: Name, saved_at: Moment }
 Label is Json
 
-// Only `drop` takes a film out, and it moves on first, so a film that's open is always listed.
 pub var library = with_stored_films(Library())
 
 // The ids of the films that `FilmSlots` has yet to save, and how often each has been added.
 var unsaved = Map<Text, Int>()
 
 pub live has_unsaved = not @unsaved.is_empty()
-live other_tabs = storage.watch(prefix, on.outside_change: take_in())
-
-// Tells other tabs the id of each film that's removed. One that has had no room for that film sees
-// no change in storage, and would save it later.
-var removals = BroadcastChannel("removed films")
 
 // Returns false if the film was already here.
 pub fn add(puzzle: Puzzle) -> Bool {
-  take_in()
   is_new = @library.add(OwnFilm { puzzle, saved_at: @library.time_for_new_film(Clock.now()) })
 
   // One that was here may have been damaged in storage since this tab read it.
@@ -42,61 +33,33 @@ pub fn add(puzzle: Puzzle) -> Bool {
   is_new
 }
 
-// Its stars and its try are kept, in case it comes back. Returns false if another tab has already
-// removed it, even if that has since been saved again by another name.
-pub fn remove(puzzle: Puzzle) -> Bool {
-  take_in()
-  keeper.save_all()
-  if @library.find(puzzle.id) != puzzle { return false }
-
+// Removes a film for every tab. Its stars and its try are kept, in case it comes back.
+pub fn remove(id: Str) {
   // Deleting a key needs no room.
-  _ = Storage.set(:local, "{prefix}{puzzle.id}", none)
-  @removals.post_message(puzzle.id)
-  drop(puzzle.id)
-  true
+  _ = Storage.set(:local, "{prefix}{id}", none)
+  news.tell_of_removal(id)
+  forget(id)
 }
 
-fn drop(id: Str) {
-  if play.puzzle.id == id { play.choose(@library.in_place_of(id)) }
+// Takes a film off this tab's list alone.
+pub fn forget(id: Str) {
   @library.remove(id)
-  _ = @unsaved.swap_remove(id)
+  _ = cancel_save(id)
 }
 
-fn take_in() {
+// Returns false if the film wasn't waiting to be saved.
+pub fn cancel_save(id: Str) -> Bool { @unsaved.swap_remove(id) is not none }
+
+// Lists the films that other tabs have saved. Those that they've removed stay until `forget`.
+pub fn reread() {
   @unsaved.retain((id, _) => stored_label(id) is none)
   @library = with_stored_films(@library)
-
-  // Moving on from a removed film opens another's try, which should be the latest.
-  keeper.reread_all()
-  saved_stars.reread()
-  for puzzle in @library.own_puzzles() {
-    if was_removed(puzzle.id) { drop(puzzle.id) }
-  }
-
-  play.take_listed_name()
 }
 
 // A damaged film still has its key, and one that had no room never had one.
-fn was_removed(id: Str) -> Bool {
-  Storage.get(:local, "{prefix}{id}") is none and not @unsaved.has(id)
-}
-
-task hear_of_removals {
-  @removals.on_message(event => {
-    id = event.data?.as_text() else return
-    if @unsaved.swap_remove(id) is none { return }
-
-    // Storage decides, since the film may have been saved again before this news came.
-    take_in()
-  })
-}
-
-// A tab that's frozen, or in the back/forward cache, doesn't hear of other tabs' saves.
-task catch_up {
-  loop {
-    await Window.wait_for(["visibilitychange"])
-    take_in()
-  }
+pub fn removed_elsewhere() -> List<Text> {
+  ids = @library.own.map(film => film.puzzle.id)
+  ids.filter(id => Storage.get(:local, "{prefix}{id}") is none and not @unsaved.has(id))
 }
 
 fn with_stored_films(take known: Library) -> Library {

@@ -4,8 +4,8 @@ import unicode
 import ./draft
 import ./easel { Easel }
 import ./frame { Frame }
+import ./own_films
 import ./paint { Layer }
-import ./play
 import ./popup { Popup }
 import ./puzzle { Name, longest_name, make_puzzle }
 import ./verdict { Par, highest_par }
@@ -64,7 +64,7 @@ view SaveForm(on.saved) {
 
   fn save() {
     @was_refused = @name is none
-    play.receive(make_puzzle(@name else return, draft.design) else return)
+    own_films.receive(make_puzzle(@name else return, draft.design) else return)
     draft.drop_search()
     on.saved()
   }
