@@ -1,5 +1,4 @@
 // The film that's being made. Every tab shares it.
-import json
 import worker
 import extra/undo { History }
 import ./design { Design }
@@ -7,6 +6,7 @@ import ./finder { find_dip }
 import ./frame { Frame }
 import ./keeper
 import ./paint { Paint }
+import ./saved
 import ./verdict { Par, verdict_on }
 
 // This leaves time to show the result within 5 seconds, however slow the device is.
@@ -20,8 +20,7 @@ var outside_changes_before = 0
 // The par that the last search found no dip for, until the draft changes.
 pub var missed_par: Par? = none
 
-live text = keeper.text_of(:draft)
-pub live design = json.try_decode<Design>(@text) else panic("it has been read")
+pub live design = saved.draft
 pub live verdict = verdict_on(@design)
 pub live can_undo = @history.can_undo()
 
@@ -39,14 +38,14 @@ pub fn change_to(changed: Design) {
   if changed == @design { return }
   drop_search()
   @history.record(@design)
-  keeper.change(:draft, json.encode(changed))
+  saved.set_draft(changed)
 }
 
 pub fn take_back() {
   var earlier = copy @design
   if not @history.undo(edit earlier) { return }
   drop_search()
-  keeper.change(:draft, json.encode(earlier))
+  saved.set_draft(earlier)
 }
 
 task follow_outside_changes {

@@ -4,25 +4,24 @@ import ./design { Design }
 import ./journal { Step }
 import ./progress { Progress }
 import ./puzzle { originals }
+import ./storage_keys { draft_key, muted_key, progress_key, try_key, try_prefix }
 
-// Each try has a key of its own, so neither another tab's save nor damage to one can cost another.
 pub type Item = draft | muted | last_opened | steps(saved_as: Text)
 pub Item is Json
 
-// The film that was last opened shares its key with the stars.
 pub fn Item.key(self) -> Text {
   match self {
-    :draft => "draft"
-    :muted => "muted"
-    :last_opened => "progress"
-    :steps(saved_as) => "try/{saved_as}"
+    :draft => draft_key
+    :muted => muted_key
+    :last_opened => progress_key
+    :steps(saved_as) => try_key(saved_as)
   }
 }
 
 pub fn item_at(key: Str) -> Item? {
   claim if result is some(item) { item.key() == key }
 
-  if key.strip_prefix("try/") is some(saved_as) { return :steps(saved_as) }
+  if key.strip_prefix(try_prefix) is some(saved_as) { return :steps(saved_as) }
   [Item.draft, :muted, :last_opened].first_where(item => item.key() == key)
 }
 

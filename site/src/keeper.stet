@@ -6,46 +6,39 @@ import ./news
 
 var holdings = Map.of(stored_items(), item => (item, Holding(stored_text(item) else item.blank())))
 
-// How often this tab has changed each item.
-var changes = Map<Item, Int>()
+// How often each item has been changed in this tab, and has taken another tab's change.
+var changes_here = Map<Item, Int>()
+var changes_outside = Map<Item, Int>()
 
-// How often each item has taken another tab's change in place of this tab's copy.
-var outside_changes = Map<Item, Int>()
-
-// How many chances there have been to save what had no room. Whatever saves tries again at each.
-pub var chances = 0
+// The items whose last change has yet to be written. If that fails, other tabs are told, just once.
+var untried = Set<Item>()
 
 pub live unsaved_items = @holdings.keys().filter(item => @holdings[item].unsaved is not none)
 
 pub fn text_of(item: Item) -> Text { @holdings.get(item)?.text() else item.blank() }
 
-pub fn times_changed_outside(item: Item) -> Int { @outside_changes.get(item) else 0 }
+pub fn times_changed_here(item: Item) -> Int { @changes_here.get(item) else 0 }
+
+pub fn times_changed_outside(item: Item) -> Int { @changes_outside.get(item) else 0 }
 
 pub fn change(item: Item, text: Str) {
   reread(item)
   if text == @holdings[item].stored { news.tell_of_change(item, text) }
   @holdings[item].change(text)
-  @changes.get_or_insert(item, 0) += 1
+  @changes_here.get_or_insert(item, 0) += 1
+  _ = @untried.add(item)
 }
 
-pub fn save_all() { @chances += 1 }
-
-// Asks for an item to be saved at each change and each chance, unless another tab has changed it.
-pub helper saver(item: Item, on.save) {
-  var last_announced = 0
-
-  task save {
-    restart on @changes[item], @chances
-
-    reread(item)
-    text = copy (@holdings[item].unsaved else return)
-    on.save()
-    if stored_text(item) == text {
-      @holdings[item] = Holding(text)
-    } else if @last_announced != @changes[item] {
-      @last_announced = @changes[item]
-      news.tell_of_change(item, text)
-    }
+// Has `write` save an item's change, unless another tab has made a later one.
+pub fn save(item: Item, write: fn()) {
+  is_first_try = @untried.swap_remove(item)
+  reread(item)
+  text = copy (@holdings[item].unsaved else return)
+  write()
+  if stored_text(item) == text {
+    @holdings[item] = Holding(text)
+  } else if is_first_try {
+    news.tell_of_change(item, text)
   }
 }
 
@@ -83,7 +76,7 @@ fn see(item: Item, under_key: Text?) {
   if holding.stored != before and holding.unsaved is none { note_outside_change(item) }
 }
 
-fn note_outside_change(item: Item) { @outside_changes.get_or_insert(item, 0) += 1 }
+fn note_outside_change(item: Item) { @changes_outside.get_or_insert(item, 0) += 1 }
 
 fn stored_items() -> List<Item> { Storage.keys(:local).filter_map(key => item_at(key)) }
 

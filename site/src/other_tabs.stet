@@ -8,8 +8,9 @@ import ./news
 import ./play
 import ./saved_stars
 import ./shelf
+import ./storage_keys { film_prefix, progress_key }
 
-live _films = storage.watch(shelf.prefix, on.outside_change: catch_up())
+live _films = storage.watch(film_prefix, on.outside_change: catch_up())
 
 task listen {
   window.on_storage(event => see_change(event))
@@ -41,7 +42,7 @@ fn see_change(event: StorageEvent) {
   // There's no key if all of storage has been cleared.
   key = event.key else return catch_up()
   if item_at(key) is some(item) { keeper.see_change(item, event.new_value) }
-  if key == "progress" { saved_stars.reread() }
+  if key == progress_key { saved_stars.reread() }
 }
 
 fn hear_of_change(message: Str) {

@@ -1,10 +1,10 @@
 // Adds and removes the player's own films.
 import widgets/toasts
-import ./keeper
 import ./other_tabs
 import ./play
 import ./puzzle { Puzzle }
 import ./shelf
+import ./slots
 
 // Opens a film that has been made or sent. It's added unless it's here already, under any name.
 pub fn receive(arrival: Puzzle) {
@@ -25,5 +25,5 @@ pub fn remove(puzzle: Puzzle) -> Bool {
 
 fn prepare_for_change() {
   other_tabs.catch_up()
-  keeper.save_all()
+  slots.retry()
 }

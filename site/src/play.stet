@@ -4,7 +4,6 @@ import ./double_press { is_double_press, is_soon_after }
 import ./game { Outcome }
 import ./grip { Grip }
 import ./journal { Journal, Step }
-import ./keeper
 import ./point { Point }
 import ./pose { Pose }
 import ./puzzle { Puzzle, originals }
@@ -12,6 +11,7 @@ import ./saved
 import ./saved_stars
 import ./shape { Side }
 import ./shelf
+import ./slots
 import ./sounds
 import ./wand { Wand }
 
@@ -70,9 +70,9 @@ pub fn release(event: PointerEvent) {
   let_go()
 }
 
-// Returns false if the step changes nothing.
+// Returns false if the step changes nothing. Even then, what had no room is tried again.
 fn take_step(step: Step) -> ignorable Bool {
-  keeper.save_all()
+  slots.retry()
   if not @journal.add(step) { return false }
   saved.keep_try(@puzzle, @journal)
   @is_untouched = false
@@ -111,15 +111,14 @@ pub fn take_back() {
   forget_plans()
 }
 
-// After a match, this is a fresh try for stars. Otherwise it's a step that can be undone.
+// This is a step that can be undone. After a match it's refused as a step, and begins a fresh try.
 pub fn dip_again() {
-  if @game.outcome() == :matched {
+  if take_step(:dip_again) {
+    forget_plans()
+  } else if @game.outcome() == :matched {
     open(@puzzle, Journal(@puzzle.dip()))
     saved.set_last_opened(@puzzle)
     saved.keep_try(@puzzle, @journal)
-    keeper.save_all()
-  } else if take_step(:dip_again) {
-    forget_plans()
   }
 }
 

@@ -1,11 +1,16 @@
 // What the browser remembers of play between visits.
 import json
+import ./design { Design }
 import ./journal { Journal, Step, resume }
 import ./keeper
 import ./puzzle { Puzzle, originals }
 import ./shelf
 
+live draft_text = keeper.text_of(:draft)
+pub live draft = json.try_decode<Design>(@draft_text) else panic("it has been read")
 pub live is_muted = json.try_decode<Bool>(keeper.text_of(:muted)) else panic("it has been read")
+
+pub fn set_draft(design: Design) { keeper.change(:draft, json.encode(design)) }
 
 pub fn toggle_sound() { keeper.change(:muted, json.encode(not @is_muted)) }
 

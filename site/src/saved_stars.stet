@@ -2,6 +2,7 @@
 import json
 import ./progress { Progress, StarCount }
 import ./puzzle { Puzzle }
+import ./storage_keys { progress_key }
 
 // The last progress that this tab could read from storage.
 var stored = read_progress() else Progress {}
@@ -30,5 +31,5 @@ pub fn save(write: fn(Progress)) {
 }
 
 fn read_progress() -> Progress? {
-  json.try_decode<Progress>(Storage.get(:local, "progress") else return Progress {})
+  json.try_decode<Progress>(Storage.get(:local, progress_key) else return Progress {})
 }

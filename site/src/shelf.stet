@@ -1,25 +1,23 @@
-// Keeps the player's own films in the browser. Each has a key of its own, so neither another tab's
-// save nor damage to one can cost another.
+// Keeps the list of the player's own films, and holds each new one until it's saved.
 import json { Json }
-import storage
 import ./design { read_design }
-import ./keeper
 import ./library { Library, OwnFilm }
 import ./news
 import ./puzzle { Name, Puzzle, make_puzzle }
+import ./storage_keys { film_key, film_prefix }
 
-// A film's key is this and its id, which spells out its design. Its par is never stored.
-pub const prefix = "film/"
-
-data Label { name: Name, saved_at: Moment }
+// What's under a film's key. The key has its id, which spells out its design, and its par is never
+// stored.
+pub data Label { name: Name, saved_at: Moment }
 Label is Json
 
 pub var library = with_stored_films(Library())
 
-// The ids of the films that `FilmSlots` has yet to save, and how often each has been added.
-var unsaved = Map<Text, Int>()
+// How often this tab has saved or received each film, by its id.
+pub var times_added = Map<Text, Int>()
+var unsaved_ids = Set<Text>()
 
-pub live has_unsaved = not @unsaved.is_empty()
+pub live unsaved_films = @library.own.filter(film => @unsaved_ids.has(film.puzzle.id))
 
 // Returns false if the film was already here.
 pub fn add(puzzle: Puzzle) -> Bool {
@@ -27,16 +25,24 @@ pub fn add(puzzle: Puzzle) -> Bool {
 
   // One that was here may have been damaged in storage since this tab read it.
   if @library.own.any(film => film.puzzle.id == puzzle.id) {
-    @unsaved.get_or_insert(puzzle.id, 0) += 1
+    _ = @unsaved_ids.add(puzzle.id)
+    @times_added.get_or_insert(puzzle.id, 0) += 1
   }
 
   is_new
 }
 
+// Has `write` save a film's label, unless another tab has saved that film first, whose name stays.
+pub fn save(film: OwnFilm, write: fn(Label)) {
+  id = film.puzzle.id
+  if stored_label(id) is none { write(label_of(film)) }
+  if stored_label(id) is not none { _ = @unsaved_ids.swap_remove(id) }
+}
+
 // Removes a film for every tab. Its stars and its try are kept, in case it comes back.
 pub fn remove(id: Str) {
   // Deleting a key needs no room.
-  _ = Storage.set(:local, "{prefix}{id}", none)
+  _ = Storage.set(:local, film_key(id), none)
   news.tell_of_removal(id)
   forget(id)
 }
@@ -48,23 +54,23 @@ pub fn forget(id: Str) {
 }
 
 // Returns false if the film wasn't waiting to be saved.
-pub fn cancel_save(id: Str) -> Bool { @unsaved.swap_remove(id) is not none }
+pub fn cancel_save(id: Str) -> Bool { @unsaved_ids.swap_remove(id) }
 
 // Lists the films that other tabs have saved. Those that they've removed stay until `forget`.
 pub fn reread() {
-  @unsaved.retain((id, _) => stored_label(id) is none)
+  @unsaved_ids.retain(id => stored_label(id) is none)
   @library = with_stored_films(@library)
 }
 
 // A damaged film still has its key, and one that had no room never had one.
 pub fn removed_elsewhere() -> List<Text> {
   ids = @library.own.map(film => film.puzzle.id)
-  ids.filter(id => Storage.get(:local, "{prefix}{id}") is none and not @unsaved.has(id))
+  ids.filter(id => Storage.get(:local, film_key(id)) is none and not @unsaved_ids.has(id))
 }
 
 fn with_stored_films(take known: Library) -> Library {
   for key in Storage.keys(:local) {
-    id = key.strip_prefix(prefix) else continue
+    id = key.strip_prefix(film_prefix) else continue
     label = stored_label(id) else continue
     if known.own.any(film => film.puzzle.id == id and label_of(film) == label) { continue }
     film = labeled_film(id, label) else continue
@@ -85,26 +91,5 @@ fn labeled_film(id: Str, label: Label) -> OwnFilm? {
 }
 
 fn stored_label(id: Str) -> Label? {
-  json.try_decode<Label>(try Storage.get(:local, "{prefix}{id}"))
-}
-
-// This draws nothing. A slot gives the notice only the first time that it finds storage full, so a
-// film gets a new one each time that it's added.
-pub view FilmSlots() {
-  for film in @library.own key film.puzzle.id {
-    if @unsaved.get(film.puzzle.id) is some(times) { <FilmSlot key={times} film={film}/> }
-  }
-}
-
-view FilmSlot(film: OwnFilm) {
-  live slot = storage.slot<Label?>("{prefix}{film.puzzle.id}", none)
-
-  // If another tab has saved this film first, its name stays.
-  task save {
-    restart on keeper.chances
-
-    id = film.puzzle.id
-    if stored_label(id) is none { @slot.set(label_of(film)) }
-    if stored_label(id) is not none { _ = @unsaved.swap_remove(id) }
-  }
+  json.try_decode<Label>(try Storage.get(:local, film_key(id)))
 }

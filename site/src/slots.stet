@@ -1,23 +1,33 @@
-// Saves what the tab holds, and gives the notice if there's no room. None of these views draws
-// anything. A slot that has failed to save stops hearing other tabs, so nothing is read through
-// one, and each lasts just as long as there's something for it to save.
+// Writes to storage whatever the tab holds unsaved, and gives the notice if there's no room. None
+// of these views draws anything. A slot that has failed to save stops hearing other tabs, so
+// nothing is read through one, and each lasts just as long as there's something for it to save.
 import notices
 import storage
 import ./design { Design }
-import ./draft
-import ./journal { Step }
 import ./item { Item }
-import ./keeper { saver }
+import ./journal { Step }
+import ./keeper
+import ./library { OwnFilm }
 import ./progress { Progress }
 import ./saved
 import ./saved_stars
-import ./shelf { FilmSlots }
+import ./shelf { Label }
+import ./storage_keys { draft_key, film_key, muted_key, progress_key, try_key }
 
 const full_notice = "Your changes couldn't be saved on this device."
 
+var retries = 0
+
+// Has every slot that found no room try again, once the current event is over.
+pub fn retry() { @retries += 1 }
+
 // If there's only room for some of these, the first get it.
 pub view Slots() {
-  <FilmSlots/>
+  // A slot gives the notice only the first time that it finds storage full, so a film gets a new
+  // one each time that it's added.
+  for film in shelf.unsaved_films key film.puzzle.id {
+    <FilmSlot key={shelf.times_added[film.puzzle.id]} film={film}/>
+  }
   if saved_stars.has_unsaved { <StarSlot/> }
   for item in keeper.unsaved_items key item.key() {
     match item {
@@ -29,31 +39,41 @@ pub view Slots() {
   }
 }
 
-view StarSlot() {
-  live slot = storage.slot("progress", Progress {})
+view FilmSlot(film: OwnFilm) {
+  live slot = storage.slot<Label?>(film_key(film.puzzle.id), none)
 
   task save {
-    restart on keeper.chances
+    restart on @retries
+
+    shelf.save(film, label => @slot.set(label))
+  }
+}
+
+view StarSlot() {
+  live slot = storage.slot(progress_key, Progress {})
+
+  task save {
+    restart on @retries
 
     saved_stars.save(pooled => @slot.set(pooled))
   }
 }
 
 view DraftSlot() {
-  live slot = storage.slot("draft", Design(:square3))
-  live _saver = saver(:draft, on.save: @slot.set(draft.design))
+  live slot = storage.slot(draft_key, Design(:square3))
+  live _saver = saver(:draft, on.write: @slot.set(saved.draft))
 }
 
 view MutedSlot() {
-  live slot = storage.slot("muted", false)
-  live _saver = saver(:muted, on.save: @slot.set(saved.is_muted))
+  live slot = storage.slot(muted_key, false)
+  live _saver = saver(:muted, on.write: @slot.set(saved.is_muted))
 }
 
 view LastOpenedSlot() {
-  live slot = storage.slot("progress", Progress {})
-  live _saver = saver(:last_opened, on.save: save())
+  live slot = storage.slot(progress_key, Progress {})
+  live _saver = saver(:last_opened, on.write: write_with_stars())
 
-  fn save() {
+  fn write_with_stars() {
     saved_stars.save(pooled => {
       @slot.set(Progress { ..pooled, current_level: keeper.text_of(:last_opened) })
     })
@@ -61,15 +81,23 @@ view LastOpenedSlot() {
 }
 
 view TrySlot(saved_as: Str) {
-  live slot = storage.slot(Item.steps(saved_as).key(), List<Step>())
-  live _saver = saver(:steps(saved_as), on.save: @slot.set(saved.kept_steps(saved_as)))
+  live slot = storage.slot(try_key(saved_as), List<Step>())
+  live _saver = saver(:steps(saved_as), on.write: @slot.set(saved.kept_steps(saved_as)))
+}
+
+helper saver(item: Item, on.write) {
+  task save {
+    restart on keeper.times_changed_here(item), @retries
+
+    keeper.save(item, () => on.write())
+  }
 }
 
 // Stet leaves its notice up if a slot that failed has gone.
 task withdraw_notice {
-  run while keeper.unsaved_items.is_empty()
+  run while shelf.unsaved_films.is_empty()
     and not saved_stars.has_unsaved
-    and not shelf.has_unsaved
+    and keeper.unsaved_items.is_empty()
   restart on notices.all
 
   for notice in notices.all {
