@@ -1,10 +1,10 @@
 // Keeps this tab's copy of each item, and holds a change until it's saved or another tab makes a
 // later one.
 import ./holding { Holding }
-import ./item { Item, item_at }
+import ./item { Item, Value, item_at }
 import ./news
 
-var holdings = Map.of(stored_items(), item => (item, Holding(stored_text(item) else item.blank())))
+var holdings = Map.of(stored_items(), item => (item, Holding(stored_value(item) else item.blank())))
 
 // How often each item has been changed in this tab, and has taken another tab's change.
 var changes_here = Map<Item, Int>()
@@ -15,16 +15,18 @@ var untried = Set<Item>()
 
 pub live unsaved_items = @holdings.keys().filter(item => @holdings[item].unsaved is not none)
 
-pub fn text_of(item: Item) -> Text { @holdings.get(item)?.text() else item.blank() }
+// It's none for an item that has never been stored or changed.
+pub fn value_of(item: Item) -> Value? { @holdings.get(item)?.shown() }
 
 pub fn times_changed_here(item: Item) -> Int { @changes_here.get(item) else 0 }
 
 pub fn times_changed_outside(item: Item) -> Int { @changes_outside.get(item) else 0 }
 
-pub fn change(item: Item, text: Str) {
+pub fn change(value: Value) {
+  item = value.item()
   reread(item)
-  if text == @holdings[item].stored { news.tell_of_change(item, text) }
-  @holdings[item].change(text)
+  if value == @holdings[item].stored { news.tell_of_change(value) }
+  @holdings[item].change(value)
   @changes_here.get_or_insert(item, 0) += 1
   _ = @untried.add(item)
 }
@@ -33,12 +35,12 @@ pub fn change(item: Item, text: Str) {
 pub fn save(item: Item, write: fn()) {
   is_first_try = @untried.swap_remove(item)
   reread(item)
-  text = copy (@holdings[item].unsaved else return)
+  value = copy (@holdings[item].unsaved else return)
   write()
-  if stored_text(item) == text {
-    @holdings[item] = Holding(text)
+  if stored_value(item) == value {
+    @holdings[item] = Holding(value)
   } else if is_first_try {
-    news.tell_of_change(item, text)
+    news.tell_of_change(value)
   }
 }
 
@@ -56,20 +58,21 @@ pub fn see_change(item: Item, under_key: Text?) {
 }
 
 // Takes in news of another tab's change, which storage doesn't show.
-pub fn hear(item: Item, text: Str) {
+pub fn hear(value: Value) {
+  item = value.item()
   reread(item)
   if @holdings[item].unsaved is not none { note_outside_change(item) }
-  @holdings[item].hear(text)
+  @holdings[item].hear(value)
   reread(item)
 }
 
-// If an item is damaged, the tab holds on to the last text that it could read.
+// If an item is damaged, the tab holds on to the last value that it could read.
 fn see(item: Item, under_key: Text?) {
   var holding = @holdings.get(item) else Holding(item.blank())
   before = copy holding.stored
   match under_key {
     none => holding.see_emptied(item.blank())
-    some(stored) => if item.read(stored) is some(text) { holding.see(text) }
+    some(text) => if item.read(text) is some(value) { holding.see(value) }
   }
 
   @holdings[item] = holding
@@ -80,4 +83,4 @@ fn note_outside_change(item: Item) { @changes_outside.get_or_insert(item, 0) += 
 
 fn stored_items() -> List<Item> { Storage.keys(:local).filter_map(key => item_at(key)) }
 
-fn stored_text(item: Item) -> Text? { item.read(try Storage.get(:local, item.key())) }
+fn stored_value(item: Item) -> Value? { item.read(try Storage.get(:local, item.key())) }

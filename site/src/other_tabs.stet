@@ -1,6 +1,5 @@
 // Hears what other tabs have saved, and passes it down to whatever keeps that thing in this tab.
 import browser
-import json
 import storage
 import ./item { item_at }
 import ./keeper
@@ -45,10 +44,7 @@ fn see_change(event: StorageEvent) {
   if key == progress_key { saved_stars.reread() }
 }
 
-fn hear_of_change(message: Str) {
-  change = json.try_decode<news.Change>(message) else return
-  keeper.hear(change.item, change.text)
-}
+fn hear_of_change(message: Str) { keeper.hear(news.read_change(message) else return) }
 
 // Storage decides whether the film goes, since it may have been saved again before this news came.
 fn hear_of_removal(id: Str) {

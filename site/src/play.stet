@@ -17,7 +17,7 @@ import ./wand { Wand }
 
 const double_click_pixels = 20.0
 
-pub var puzzle = saved.last_opened()
+pub var puzzle = last_opened()
 var journal = saved.kept_try(@puzzle)
 pub var hint: Text? = none
 pub var pose = Pose.at_rest(@journal.attempt.game)
@@ -50,6 +50,10 @@ pub live ending = if @pose.seconds_since_end is none { Outcome.playing } else { 
 pub live can_undo = @attempt.can_undo()
 live chosen = if @grip is some(grip) { grip.chosen_side(@shape) } else { @aimed }
 pub live previewed: Side? = if @chosen is some(side) and @game.can_turn(side) { side } else { none }
+
+fn last_opened() -> Puzzle {
+  shelf.library.puzzles().first_where(it => it.saved_as == saved.last_opened) else originals[0]
+}
 
 pub fn aim(side: Side?) { @aimed = side }
 

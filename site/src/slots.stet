@@ -3,8 +3,7 @@
 // nothing is read through one, and each lasts just as long as there's something for it to save.
 import notices
 import storage
-import ./design { Design }
-import ./item { Item }
+import ./item { Item, first_draft }
 import ./journal { Step }
 import ./keeper
 import ./library { OwnFilm }
@@ -60,7 +59,7 @@ view StarSlot() {
 }
 
 view DraftSlot() {
-  live slot = storage.slot(draft_key, Design(:square3))
+  live slot = storage.slot(draft_key, first_draft)
   live _saver = saver(:draft, on.write: @slot.set(saved.draft))
 }
 
@@ -75,7 +74,7 @@ view LastOpenedSlot() {
 
   fn write_with_stars() {
     saved_stars.save(pooled => {
-      @slot.set(Progress { ..pooled, current_level: keeper.text_of(:last_opened) })
+      @slot.set(Progress { ..pooled, current_level: saved.last_opened })
     })
   }
 }
