@@ -1,6 +1,6 @@
 // The film that's being played, and all that a player can do to it.
 import ./advice { hint_for }
-import ./double_press { is_double_press, is_soon_after }
+import ./double_press { note_turning_click, repeats_a_turn }
 import ./game { Outcome }
 import ./grip { Grip }
 import ./journal { Journal, Step }
@@ -15,8 +15,6 @@ import ./slots
 import ./sounds
 import ./wand { Wand }
 
-const double_click_pixels = 20.0
-
 pub var puzzle = last_opened()
 var journal = saved.kept_try(@puzzle)
 pub var hint: Text? = none
@@ -28,9 +26,6 @@ var is_untouched = true
 // The side whose button the pointer or the focus is on.
 var aimed: Side? = none
 var grip: Grip? = none
-
-// The latest clicks and taps that took a turn.
-var turning_clicks: List<PointerEvent> = []
 
 live attempt = @journal.attempt
 pub live game = @attempt.game
@@ -90,12 +85,9 @@ pub fn turn(side: Side) {
   if @game.outcome() == :matched { saved_stars.record(@puzzle, @stars) }
 }
 
-// A turn brings another side's button or bead under the pointer, for a double click to turn too.
 pub fn turn_by_click(side: Side, click: PointerEvent) {
-  if not @game.can_turn(side) { return }
-  if @turning_clicks.any(earlier => is_double_press(earlier, click, double_click_pixels)) { return }
-  @turning_clicks.retain(earlier => is_soon_after(earlier, click))
-  @turning_clicks.push(click)
+  if not @game.can_turn(side) or repeats_a_turn(click) { return }
+  note_turning_click(click)
   turn(side)
 }
 

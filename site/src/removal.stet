@@ -3,15 +3,12 @@ import widgets/dialog { ConfirmDialog }
 import widgets/toasts
 import ./own_films
 import ./play
-import ./stage { note_press_over_wand }
+import ./wand_guard { wand_guard }
 
 pub action ask() {
   skip if running
 
   named = copy play.puzzle
-
-  // As with a Popup, nothing that's done while the question is open should turn the wand.
-  play.let_go()
   question = "Remove “{named.name}”?"
   if await dialog.confirm(question, accept: "Remove", decline: "Keep", is_destructive: true) {
     if own_films.remove(named) { toasts.show("Film removed.", kind: :success) }
@@ -26,5 +23,7 @@ task withdraw_question {
 }
 
 pub view Question() {
-  <div class="question" on.pointerdown={note_press_over_wand(event)}><ConfirmDialog/></div>
+  live guard = wand_guard(ask.running)
+
+  <div class="question" on.pointerdown={@guard.note_press(event)}><ConfirmDialog/></div>
 }

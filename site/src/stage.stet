@@ -1,18 +1,12 @@
 // The large canvas, where the player's wand is.
 import browser
 import ./brush { unit_size }
-import ./double_press { is_double_press }
+import ./double_press { comes_through_dialog }
 import ./play
 import ./point { Point }
 import ./scene { paint_scene }
 import ./wand { new_sheet }
 import ./words { columns_in_words }
-
-// A press on the wand that's this close to one on a dialog may be the same double click or tap.
-const double_press_pixels = 40.0
-
-// The latest press on something that covered the wand.
-var press_over_wand: PointerEvent? = none
 
 pub view Stage() {
   live columns = columns_in_words(play.wand.layout, play.game.lowest, play.game.film.thicknesses())
@@ -29,16 +23,8 @@ pub view Stage() {
   ></canvas>
 }
 
-pub fn note_press_over_wand(event: PointerEvent) { @press_over_wand = event }
-
-// The first half of a double click may have closed a dialog. Stet keeps the second half from a
-// button that lay behind it, but not from a canvas.
 fn grab(event: PointerEvent) {
-  if @press_over_wand is some(first) and is_double_press(first, event, double_press_pixels) {
-    return
-  }
-
-  if event.button == 0 { play.grab(event.id, point_of(event)) }
+  if event.button == 0 and not comes_through_dialog(event) { play.grab(event.id, point_of(event)) }
 }
 
 // A release is never reported if it comes while a menu or another window has the pointer.
