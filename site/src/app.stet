@@ -9,6 +9,7 @@ import ./draft
 import ./gallery { Gallery }
 import ./help { Help }
 import ./keys { commands_for }
+import ./moves
 import ./panel { Advice, ColorKey, Counts, LevelHeading }
 import ./play
 import ./removal { Question }
@@ -31,7 +32,7 @@ var open_popup = OpenPopup.nothing
 var listener = shortcuts.Listener()
 
 fn move_on() {
-  if play.next_puzzle is some(next) { play.choose(next) } else { @open_popup = :gallery }
+  if play.next_puzzle is some(next) { moves.choose(next) } else { @open_popup = :gallery }
 }
 
 fn edit_a_copy() {
@@ -62,11 +63,11 @@ fn press(event: KeyEvent) {
   // A key that's held a little too long would spin the film until it popped.
   if event.repeat { return }
   match chosen {
-    :bring_down(side) => play.turn(side)
-    :rotate(notches) => play.turn(play.shape.side_after(play.game.lowest, notches))
-    :undo => play.take_back()
-    :dip_again => play.dip_again()
-    :hint => play.ask_for_hint()
+    :bring_down(side) => moves.turn(side)
+    :rotate(notches) => moves.turn(play.shape.side_after(play.game.lowest, notches))
+    :undo => moves.take_back()
+    :dip_again => moves.dip_again()
+    :hint => moves.ask_for_hint()
     :gallery => @open_popup = :gallery
     :help => @open_popup = :help
   }

@@ -1,11 +1,13 @@
 // The strip under the wand, and the buttons that take turns back.
 import icons { Icon }
+import ./motion
+import ./moves
 import ./play
 import ./stars { Stars }
 import ./turn_buttons { TurnButtons }
 
 pub view Controls(on.next) {
-  match play.ending {
+  match motion.ending {
     :playing => <TurnButtons/>
     :matched => <Matched on.next={on.next()}/>
     :burst => <Popped/>
@@ -13,7 +15,7 @@ pub view Controls(on.next) {
 }
 
 view Popped() {
-  <Ending title="Pop!" button="Take it back" on.go={play.take_back()}>
+  <Ending title="Pop!" button="Take it back" on.go={moves.take_back()}>
     "A patch drained to zero."
   </Ending>
 }
@@ -41,13 +43,13 @@ view Ending(title: Str, button: Str, on.go, children: view()) {
 
 pub view Tools() {
   <div class="tools">
-    <button disabled={not play.can_undo} on.click={play.take_back()}>
+    <button disabled={not play.can_undo} on.click={moves.take_back()}>
       <Icon name={icons.undo_2}/>"Undo"
     </button>
-    <button disabled={play.game.turns == 0} on.click={play.dip_again()}>
+    <button disabled={play.game.turns == 0} on.click={moves.dip_again()}>
       <Icon name={icons.droplets}/>"Dip again"
     </button>
-    <button disabled={play.game.outcome() != :playing} on.click={play.ask_for_hint()}>
+    <button disabled={play.game.outcome() != :playing} on.click={moves.ask_for_hint()}>
       <Icon name={icons.lightbulb}/>"Hint"
     </button>
   </div>

@@ -1,5 +1,6 @@
 // The dialog in which to choose a film. None is locked.
 import ./layout { Layout }
+import ./moves
 import ./play
 import ./popup { Popup }
 import ./progress { most_stars }
@@ -42,7 +43,7 @@ view Films(puzzles: [Puzzle], on.chosen) {
         aria-label="{puzzle.name}, {stars.with_noun("star", "stars")}{mark}"
         aria-current={puzzle.id == play.puzzle.id}
         on.click={
-          play.choose(puzzle)
+          moves.choose(puzzle)
           on.chosen()
         }
       >

@@ -3,6 +3,7 @@ import browser
 import storage
 import ./item { item_at }
 import ./keeper
+import ./moves
 import ./news
 import ./play
 import ./saved_stars
@@ -30,7 +31,7 @@ pub fn catch_up() {
   saved_stars.reread()
   shelf.reread()
   for id in shelf.removed_elsewhere() {
-    play.move_on_from(id)
+    moves.move_on_from(id)
     shelf.forget(id)
   }
 

@@ -1,7 +1,7 @@
 // Adds and removes the player's own films.
 import widgets/toasts
+import ./moves
 import ./other_tabs
-import ./play
 import ./puzzle { Puzzle }
 import ./shelf
 import ./slots
@@ -10,7 +10,7 @@ import ./slots
 pub fn receive(arrival: Puzzle) {
   prepare_for_change()
   if not shelf.add(arrival) { toasts.show("You already have this film.", duration: 10s) }
-  play.choose(shelf.library.find(arrival.id) else panic("it has been added"))
+  moves.choose(shelf.library.find(arrival.id) else panic("it has been added"))
 }
 
 // Returns false if another tab has already removed it, even if that has since been saved again by
@@ -18,7 +18,7 @@ pub fn receive(arrival: Puzzle) {
 pub fn remove(puzzle: Puzzle) -> Bool {
   prepare_for_change()
   if shelf.library.find(puzzle.id) != puzzle { return false }
-  play.move_on_from(puzzle.id)
+  moves.move_on_from(puzzle.id)
   shelf.remove(puzzle.id)
   true
 }

@@ -1,5 +1,6 @@
 // What's written beside the wand.
 import ./advice { reminder_for }
+import ./moves
 import ./play
 import ./spectrum { Band }
 
@@ -36,7 +37,7 @@ pub view ColorKey() {
 }
 
 pub view Advice() {
-  <p class="advice" class.hint={play.hint is not none} role="status">
-    {play.hint else reminder_for(play.game, play.puzzle.par)}
+  <p class="advice" class.hint={moves.hint is not none} role="status">
+    {moves.hint else reminder_for(play.game, play.puzzle.par)}
   </p>
 }

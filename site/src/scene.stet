@@ -2,7 +2,9 @@
 import browser
 import ./brush { begin_picture }
 import ./effects { clip_hole, paint_bubbles, paint_spray }
+import ./hand
 import ./marks { paint_chips, paint_numbers, paint_zero }
+import ./motion
 import ./play
 import ./point { Point }
 import ./preview { paint_preview }
@@ -11,7 +13,7 @@ import ./spectrum { band_of }
 
 pub fn paint_scene(pen: CanvasRenderingContext2D, sheet: OffscreenCanvas) {
   begin_picture(pen)
-  match (play.game.outcome(), play.pose.seconds_since_end) {
+  match (play.game.outcome(), motion.pose.seconds_since_end) {
     (:burst, some(seconds)) => {
       paint_bursting_film(pen, sheet, seconds)
       paint_wirework(pen)
@@ -24,35 +26,35 @@ pub fn paint_scene(pen: CanvasRenderingContext2D, sheet: OffscreenCanvas) {
     else => {
       paint_film(pen, sheet)
       paint_wirework(pen)
-      paint_chips(pen, play.wand.layout, play.pose.angle, thicknesses_in_view(), play.game.target)
+      paint_chips(pen, play.wand.layout, motion.pose.angle, thicknesses_in_view(), play.game.target)
     }
   }
 }
 
 // A preview waits until the last turn has drained.
 fn side_in_preview() -> Side? {
-  if play.pose.has_drained(play.game) { play.previewed } else { none }
+  if motion.pose.has_drained(play.game) { hand.previewed } else { none }
 }
 
 // In a preview, the chips mark the patches that would be wrong after the turn.
 fn thicknesses_in_view() -> List<F64> {
-  side = side_in_preview() else return play.pose.thicknesses
+  side = side_in_preview() else return motion.pose.thicknesses
   play.game.film.drained(side).patches.map(patch => F64(patch.thickness))
 }
 
 fn paint_film(pen: CanvasRenderingContext2D, sheet: OffscreenCanvas) {
-  play.wand.paint_film(pen, sheet, play.pose.angle)
+  play.wand.paint_film(pen, sheet, motion.pose.angle)
   if side_in_preview() is some(side) {
-    paint_preview(pen, play.wand.layout, play.pose.angle, play.game.film, side)
+    paint_preview(pen, play.wand.layout, motion.pose.angle, play.game.film, side)
   } else {
-    paint_numbers(pen, play.wand.layout, play.pose.angle, play.pose.thicknesses, 0.34)
+    paint_numbers(pen, play.wand.layout, motion.pose.angle, motion.pose.thicknesses, 0.34)
   }
 }
 
 fn paint_wirework(pen: CanvasRenderingContext2D) {
-  play.wand.paint_handle(pen, play.pose.angle)
-  play.wand.paint_frame(pen, play.pose.angle)
-  play.wand.paint_beads(pen, play.pose.angle, play.previewed else play.game.lowest)
+  play.wand.paint_handle(pen, motion.pose.angle)
+  play.wand.paint_frame(pen, motion.pose.angle)
+  play.wand.paint_beads(pen, motion.pose.angle, hand.previewed else play.game.lowest)
 }
 
 // The film tears open at its first empty patch, and a zero is left wherever one ran out.
@@ -73,4 +75,4 @@ fn paint_bursting_film(pen: CanvasRenderingContext2D, sheet: OffscreenCanvas, se
   }
 }
 
-fn center_of(patch: Int) -> Point { play.wand.layout.centers[patch].turned(play.pose.angle) }
+fn center_of(patch: Int) -> Point { play.wand.layout.centers[patch].turned(motion.pose.angle) }

@@ -1,6 +1,8 @@
 // A few soft sounds, which are made on the spot.
 import browser
 import ./game { Outcome }
+import ./motion
+import ./play
 import ./saved
 
 // A browser allows sound only after a click or a key press, so this is made for the first note.
@@ -11,7 +13,14 @@ pub fn drip() {
   note(330.0, 620.0, delay: 0.34, length: 0.12)
 }
 
-pub fn announce(outcome: Outcome) {
+task announce_ending {
+  restart on motion.ending
+
+  // A film that's opened popped doesn't pop again.
+  if not play.is_untouched { announce(motion.ending) }
+}
+
+fn announce(outcome: Outcome) {
   if outcome == :burst { note(1100.0, 140.0, length: 0.09) }
   if outcome == :matched {
     for index, pitch in [523.25, 659.25, 783.99, 1046.5] {

@@ -2,6 +2,9 @@
 import browser
 import ./brush { unit_size }
 import ./double_press { comes_through_dialog }
+import ./hand
+import ./motion
+import ./moves
 import ./play
 import ./point { Point }
 import ./scene { paint_scene }
@@ -16,22 +19,32 @@ pub view Stage() {
     role="img"
     aria-label="The film, with side {play.game.lowest.letter} lowest. Its columns are {@columns}."
     on.pointerdown={grab(event)}
-    on.pointermove={play.drag(event.id, point_of(event))}
-    on.pointerup={play.release(event)}
-    on.pointercancel={play.let_go()}
+    on.pointermove={hand.drag(event.id, point_of(event))}
+    on.pointerup={release(event)}
+    on.pointercancel={hand.let_go()}
     on.mount={await animate(element)}
   ></canvas>
 }
 
 fn grab(event: PointerEvent) {
-  if event.button == 0 and not comes_through_dialog(event) { play.grab(event.id, point_of(event)) }
+  if event.button == 0 and not comes_through_dialog(event) {
+    hand.grab(event.id, point_of(event), motion.pose.angle)
+  }
+}
+
+fn release(event: PointerEvent) {
+  gesture = hand.release(event.id) else return
+  match gesture {
+    :drag(side) => moves.turn(side)
+    :tap(side) => moves.turn_by_click(side, event)
+  }
 }
 
 // A release is never reported if it comes while a menu or another window has the pointer.
 task let_go_when_interrupted {
   loop {
     await Window.wait_for(["blur", "contextmenu"])
-    play.let_go()
+    hand.let_go()
   }
 }
 
@@ -45,7 +58,7 @@ fn animate(canvas: HTMLCanvasElement) {
   sheet = new_sheet()
   loop {
     _ = await Window.next_frame()
-    sheet.put_image_data(play.wand.shading(play.pose.thicknesses, play.pose.seconds), 0, 0)
+    sheet.put_image_data(play.wand.shading(motion.pose.thicknesses, motion.pose.seconds), 0, 0)
     paint_scene(pen, sheet.canvas)
   }
 }

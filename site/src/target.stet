@@ -2,6 +2,7 @@
 import browser
 import ./brush { begin_picture }
 import ./marks { paint_numbers }
+import ./motion
 import ./play
 import ./wand { new_sheet }
 import ./words { columns_in_words }
@@ -26,7 +27,7 @@ fn follow_the_wand(canvas: HTMLCanvasElement) {
   (wand, thicknesses) = (play.wand, play.game.target.map(units => F64(units)))
   (sheet, shading) = (new_sheet(), wand.shading(thicknesses, 0.0))
   loop {
-    angle = play.pose.angle
+    angle = motion.pose.angle
     sheet.put_image_data(shading, 0, 0)
     begin_picture(pen)
     wand.paint_film(pen, sheet.canvas, angle)

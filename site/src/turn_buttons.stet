@@ -1,5 +1,7 @@
 // A button for each side that can be brought down.
 import icons { Icon }
+import ./hand
+import ./moves
 import ./play
 import ./shape { Shape, Side }
 
@@ -17,7 +19,7 @@ pub view TurnButtons() {
 
 // Enter and Space click a button too, but the browser doesn't count those clicks.
 fn press(side: Side, event: PointerEvent) {
-  if event.click_count == 0 { play.turn(side) } else { play.turn_by_click(side, event) }
+  if event.click_count == 0 { moves.turn(side) } else { moves.turn_by_click(side, event) }
 }
 
 view TurnButton(notches: Int) {
@@ -29,10 +31,10 @@ view TurnButton(notches: Int) {
     class.pops={@would_burst}
     aria-label="Turn {@side.letter} down{if @would_burst { ", which pops the film" } else { "" }}"
     disabled={not play.game.can_turn(@side)}
-    on.pointermove={play.aim(@side)}
-    on.pointerleave={play.aim(none)}
-    on.focus={play.aim(@side)}
-    on.blur={play.aim(none)}
+    on.pointermove={hand.aim(@side)}
+    on.pointerleave={hand.aim(none)}
+    on.focus={hand.aim(@side)}
+    on.blur={hand.aim(none)}
     on.click={press(@side, event)}
   >
     <strong>"{@side.letter} down"</strong>
