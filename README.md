@@ -212,7 +212,17 @@ The animations were checked by eye. Nobody has listened to the sounds.
 
 ## The code
 
-It's all in site/src.
+It's all in site/src. A player calls each thing in the gallery a *film*, and so do the comments. The types divide that idea up:
+
+| Type | What it is |
+|-|-|
+| `Film` | The soap alone, at one moment: a wand's patches, each with its pool and its thickness. |
+| `Level` | One of the 18 films as it's written in levels.stet, with its name, tip and par. Each is made into a `Puzzle` when the page is built. |
+| `Design` | What a maker chooses: the wand, the pools, the dip and the picture. It has no name, and may have no match. The draft is one. |
+| `Puzzle` | A film in the gallery, whether it's one of the 18 or your own: a `Design` that has a par, with a name. |
+| `Game` | One position of play: a `Film`, its target, the lowest side and the turns since the dip. |
+| `Attempt` | A try as it stands: a `Game`, its Undo steps, the turns spent and whether a hint was used. |
+| `Journal` | An `Attempt` with the list of steps that made it. Only that list is saved. |
 
 | Part | Files |
 |-|-|

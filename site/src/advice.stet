@@ -4,7 +4,7 @@ import ./game { Game }
 import ./shape { Side }
 import ./solver { shortest_win }
 
-// No level's par is higher, so a fresh film's hint always names a turn.
+// No film's par is higher, so a fresh film's hint always names a turn.
 const hint_depth = 6
 const most_undos = 6
 

@@ -10,7 +10,7 @@ import ./gallery { Gallery }
 import ./help { Help }
 import ./keys { commands_for }
 import ./moves
-import ./panel { Advice, ColorKey, Counts, LevelHeading }
+import ./panel { Advice, ColorKey, Counts, FilmHeading }
 import ./play
 import ./removal { Question }
 import ./saved
@@ -78,7 +78,7 @@ view Page() {
     <Slots/>
     <TopBar/>
     <main>
-      <LevelHeading/>
+      <FilmHeading/>
       <Target/>
       <div class="stage"><Stage/></div>
       <Controls on.next={move_on()}/>

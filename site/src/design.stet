@@ -68,7 +68,8 @@ pub fn Design.pools_by_threads(self) -> List<Pool> {
 
 pub fn Design.tidied(self) -> Design { Design { ..self, pools: @pools_by_threads() } }
 
-// Two designs are the same film just when their ids are equal. Stars and tries are saved under it.
+// Two designs are the same film just when their ids are equal. A player's own film is saved under
+// its id, as are its stars and its try.
 pub fn Design.id(self) -> Text { @tidied().code() }
 
 // A design as a line of text, such as "square3-aaaaaabbb-333333333-444222333".

@@ -1,4 +1,4 @@
-// A puzzle in play: which turns are allowed, and how it ends.
+// One position of play: which turns are allowed from it, and whether it has ended.
 import ./film { Film, Thickness, pooled, total }
 import ./shape { Side }
 

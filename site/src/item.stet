@@ -53,7 +53,7 @@ pub fn Item.read(self, under_key: Str) -> Value? {
   if self != :last_opened { return @decode(under_key) }
 
   // This one shares its key with the stars.
-  saved_as = (try json.try_decode<Progress>(under_key)).current_level
+  saved_as = (try json.try_decode<Progress>(under_key)).last_opened
   if saved_as.is_empty() { @blank() } else { @decode(saved_as) }
 }
 

@@ -1,9 +1,9 @@
-// The puzzles, in the order that they're played. sketch.stet explains how they're written.
+// The 18 films that come with the game, in order. sketch.stet explains how they're written.
 import ./game { Game }
 import ./shape { Shape }
 import ./sketch { read_film, read_thicknesses }
 
-// `par` is the fewest turns that win. Saved progress knows a level by its name.
+// `par` is the fewest turns that win. Stars and tries are saved under `name`, so it can't change.
 pub data Level {
   name: Text,
   tip: Text,

@@ -17,7 +17,7 @@ h2 {
   font-size: clamp(0.82rem, 2vw, 0.95rem);
 }
 
-.level-number,
+.film-number,
 dt {
   color: var(--soft-text);
   font-size: 0.7rem;

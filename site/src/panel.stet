@@ -4,9 +4,9 @@ import ./moves
 import ./play
 import ./spectrum { Band }
 
-pub view LevelHeading() {
+pub view FilmHeading() {
   <div class="heading">
-    <p class="level-number">
+    <p class="film-number">
       "{if play.is_original { "Film" } else { "Your film" }} {play.position + 1} of {play.list.size}"
     </p>
     <h2 class="name">{play.puzzle.name}</h2>

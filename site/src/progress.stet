@@ -25,37 +25,39 @@ pub proof fn more_effort_earns_no_more(less: Effort, more: Effort, par: Int) {
   claim more.stars(par) <= less.stars(par)
 }
 
-// Levels are known by their names, so that they can be reordered.
-pub data Progress { best: Map<Text, StarCount> = Map(), current_level: Text = "" }
-Progress is Json
+// Each film is known here by its puzzle's `saved_as`: the name of one of the 18, or else its id.
+pub data Progress { best: Map<Text, StarCount> = Map(), last_opened: Text = "" }
+Progress is Json { last_opened as "current_level" }
 
-pub fn Progress.stars(self, level: Str) -> StarCount {
-  claim if @best.has(level) { result == @best[level] } else { result == 0 }
+pub fn Progress.stars(self, saved_as: Str) -> StarCount {
+  claim if @best.has(saved_as) { result == @best[saved_as] } else { result == 0 }
 
-  @best.get(level) else 0
+  @best.get(saved_as) else 0
 }
 
-pub fn Progress.record(edit self, level: Str, stars: StarCount) {
-  claim @stars(level) == max(stars, old @stars(level))
+pub fn Progress.record(edit self, saved_as: Str, stars: StarCount) {
+  claim @stars(saved_as) == max(stars, old @stars(saved_as))
 
-  // Playing on never takes a star away, from any level.
-  claim every name, best in old @best { @stars(name) >= best }
+  // Playing on never takes a star away, from any film.
+  claim every any_film, best in old @best { @stars(any_film) >= best }
 
-  // Nor does it give one to another level.
-  claim every name: Text { name == level or @stars(name) == (old self).stars(name) }
-
-  if stars > @stars(level) { @best[level] = stars }
-}
-
-// Takes in the stars of another record, and keeps the better result on each level.
-pub fn Progress.pool(edit self, other: Progress) {
-  claim every name: Text {
-    @stars(name) == max((old self).stars(name), other.stars(name))
+  // Nor does it give one to another film.
+  claim every other: Text {
+    other == saved_as or @stars(other) == (old self).stars(other)
   }
 
-  claim @current_level == old @current_level
+  if stars > @stars(saved_as) { @best[saved_as] = stars }
+}
 
-  for name, stars in other.best { @record(name, stars) }
+// Takes in the stars of another record, and keeps the better result on each film.
+pub fn Progress.pool(edit self, other: Progress) {
+  claim every saved_as: Text {
+    @stars(saved_as) == max((old self).stars(saved_as), other.stars(saved_as))
+  }
+
+  claim @last_opened == old @last_opened
+
+  for saved_as, stars in other.best { @record(saved_as, stars) }
 }
 
 expect [3, 4].map(turns => Effort { turns }.stars(3)) == [3, 2]

@@ -74,7 +74,7 @@ view LastOpenedSlot() {
 
   fn write_with_stars() {
     saved_stars.save(pooled => {
-      @slot.set(Progress { ..pooled, current_level: saved.last_opened })
+      @slot.set(Progress { ..pooled, last_opened: saved.last_opened })
     })
   }
 }
