@@ -1,7 +1,7 @@
 import test_tabs { BrowserTab, css, role, wait }
 import ./levels { levels }
 import ./model { Model }
-import ./screen { choose_film, open_game, turn }
+import ./playing { choose_film, open_game, turn }
 
 expect levels.all(level => level.par <= hint_depth)
 

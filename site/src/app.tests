@@ -1,5 +1,6 @@
 import test_tabs { BrowserTab, css, wait }
-import ./screen { choose_film, color_on, colors_on, film_colors, open_game, place_on, turn }
+import ./playing { choose_film, open_game, turn }
+import ./screen { color_on, colors_on, film_colors, place_on }
 
 with test_tabs
 

@@ -1,3 +1,4 @@
+import ./agreement { expect_agreement }
 import ./levels { levels }
 import ./model { Model }
 import ./solver { shortest_win }
@@ -46,15 +47,6 @@ fn take_step(edit attempt: Attempt, edit model: Model, step: Step) {
       model.take_hint()
     }
   }
-}
-
-fn expect_agreement(attempt: Attempt, model: Model) {
-  (game, board) = (attempt.game, model.board)
-  expect game.film.patches.map(patch => Int(patch.thickness)) == board.cells.map(cell => cell.units)
-  expect (Int(game.lowest), game.turns) == (board.lowest, board.turns)
-  expect game.matched_count() == board.matching()
-  expect attempt.can_undo() == not model.earlier.is_empty()
-  expect attempt.effort.stars(model.level.par) == model.stars()
 }
 
 test "Undo goes back a thousand steps, and Dip again still starts over beyond them" {

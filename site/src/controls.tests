@@ -1,5 +1,6 @@
 import test_tabs { css, role, wait }
-import ./screen { film_colors, open_game, turn, turns_taken }
+import ./playing { open_game, turn, turns_taken }
+import ./screen { film_colors }
 
 with test_tabs
 

@@ -1,40 +1,13 @@
 // One double click takes at most one turn.
 import random
 import test_tabs { BrowserTab, css, wait }
-import ./making { ending, film_open }
-import ./screen { open_film, place_on, turns_taken }
+import ./playing { ending, film_open, open_film, turns_taken }
+import ./pointer { Hand, Spot, bead_spot, middle_of }
 
 with test_tabs
 
-type Hand = mouse | finger
-
-// A place in the window, and the element that's there. Buttons and beads move on, but it doesn't.
-data Spot { target: Text, x: F64, y: F64 }
-
 fn button_spot(tab: BrowserTab, letter: Str) -> Spot {
-  (row, button) = (tab.bounding_box(css(".turns")), tab.bounding_box("Turn {letter} down"))
-  Spot {
-    target: css(".turns"),
-    x: button.x - row.x + button.width / 2.0,
-    y: button.y - row.y + button.height / 2.0,
-  }
-}
-
-// Where B's bead starts, on a square wand.
-fn bead_spot(tab: BrowserTab) -> Spot {
-  (x, y) = place_on(tab, css("#film"), 1.045, 0.0)
-  Spot { target: css("#film"), x, y }
-}
-
-fn Hand.click(self, tab: BrowserTab, spot: Spot) {
-  if self == :finger {
-    tab.finger_down(spot.target, spot.x, spot.y)
-    tab.finger_up()
-  } else {
-    tab.point_at(spot.target, spot.x, spot.y)
-    tab.pointer_down()
-    tab.pointer_up()
-  }
+  middle_of(tab, "Turn {letter} down").within(tab, css(".turns"))
 }
 
 test "a double click or tap on a turn button or a bead takes one turn, and two slow ones take two" {
@@ -46,7 +19,7 @@ test "a double click or tap on a turn button or a bead takes one turn, and two s
     (false, 700ms, "Undertow C 2"),
   )
   (tab, _) = open_film("Undertow", "")
-  spot = if is_bead { bead_spot(tab) } else { button_spot(tab, "B") }
+  spot = if is_bead { bead_spot(tab, 1) } else { button_spot(tab, "B") }
   hand.click(tab, spot)
   wait(pause)
   hand.click(tab, spot)
@@ -72,7 +45,7 @@ test "of any run of clicks, just those that are soon and near after one that tur
   set_time_limit(5m)
   (hand, is_bead) = (each(Hand.mouse, Hand.finger), each(true, false))
   (tab, _) = open_film("Undertow", "")
-  middle = if is_bead { bead_spot(tab) } else { button_spot(tab, "B") }
+  middle = if is_bead { bead_spot(tab, 1) } else { button_spot(tab, "B") }
   offsets = [(0, 0), (0, 0), (12, 15), (23, 0), (16, -16)]
   var dice = random.new(Int(hand) * 2 + if is_bead { 1 } else { 0 })
   var now = 0, turns = 0, ignored = 0, turning_clicks: List<(Int, Int, Int)> = []
@@ -81,11 +54,15 @@ test "of any run of clicks, just those that are soon and near after one that tur
     wait(Duration.from_ms(pause))
     now += pause
     (x, y) = offsets[dice.below(offsets.size)]
-    spot = Spot { ..middle, x: middle.x + F64(x), y: middle.y + F64(y) }
+    spot = middle.moved(F64(x), F64(y))
     gesture = [Gesture.click, :click, :click, :click, :drag_or_enter, :key][dice.below(6)]
     match gesture {
       :click => hand.click(tab, spot)
-      :drag_or_enter if is_bead => hand.drag_down(tab, spot)
+      :drag_or_enter if is_bead => {
+        hand.put_down(tab, spot)
+        hand.drag_to(tab, bead_spot(tab, 0))
+        hand.lift(tab)
+      }
       :drag_or_enter => tab.press_in("Turn B down", "enter")
       :key => tab.press("b")
     }
@@ -103,27 +80,13 @@ test "of any run of clicks, just those that are soon and near after one that tur
   expect ignored > 0
 }
 
-fn Hand.drag_down(self, tab: BrowserTab, spot: Spot) {
-  (x, y) = place_on(tab, spot.target, 0.0, 1.0)
-  if self == :finger {
-    tab.finger_down(spot.target, spot.x, spot.y)
-    tab.finger_move(spot.target, x, y)
-    tab.finger_up()
-  } else {
-    tab.point_at(spot.target, spot.x, spot.y)
-    tab.pointer_down()
-    tab.point_at(spot.target, x, y)
-    tab.pointer_up()
-  }
-}
-
 test "a click 30 px along a turn button counts, and so do both halves of a double click on Undo" {
   (tab, _) = open_film("Undertow", "")
   tab.resize(1280, 800)
   spot = button_spot(tab, "B")
   Hand.mouse.click(tab, spot)
   wait(200ms)
-  Hand.mouse.click(tab, Spot { ..spot, x: spot.x - 30.0 })
+  Hand.mouse.click(tab, spot.moved(-30.0, 0.0))
   expect film_open(tab) == "Undertow C 2"
   tab.double_click("Undo")
   expect film_open(tab) == "Undertow A 2"

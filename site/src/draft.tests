@@ -2,13 +2,12 @@ import json
 import test_tabs { BrowserTab, css, wait }
 import ./helpers { sketched }
 import ./making {
-  draft_shown, draw, open_workshop, search_for, shown_in, start_search, verdict_shown,
+  draft_shown, draw, open_workshop, search_for, shown_in, start_search, undo_in_workshop,
+  verdict_shown,
 }
-import ./screen { choose_film }
+import ./playing { choose_film }
 
 with test_tabs
-
-const undo_button = css(".verdict button")
 
 fn open_copy_of(name: Str) -> BrowserTab {
   tab = open_workshop()
@@ -24,7 +23,7 @@ test "a found dip has the par that was picked, changes nothing else, and can be 
   expect verdict_shown(tab) == "Par 2."
   expect search_for(tab, 5) == "" and verdict_shown(tab) == "Par 5."
   expect shown_in(tab, "pools") == "aaaaaaa" and shown_in(tab, "picture") == "2334223"
-  tab.click(undo_button)
+  tab.click(undo_in_workshop)
   expect shown_in(tab, "dip") == "3243232" and verdict_shown(tab) == "Par 2."
 }
 
@@ -41,7 +40,7 @@ test "if no dip is found, it says so until the next change, and the draft is as 
   draw(tab, "pools", "abc def ghi")
   expect search_for(tab, 4) == "No dip found for par 4."
   expect draft_shown(tab) == "abcdefghi 333333333 333333333"
-  tab.click(undo_button)
+  tab.click(undo_in_workshop)
   expect shown_in(tab, "pools") == "abcdefgha" and not tab.has_text(css("dialog"), "No dip")
 }
 
@@ -53,7 +52,7 @@ test "a late result never overwrites a later change, even one that's been taken 
     start_search(tab, 5)
     expect tab.is_visible("Searching…")
     if change.starts_with("stroke") { draw(tab, "dip", "7") }
-    if change.ends_with("undo") { tab.click(undo_button) }
+    if change.ends_with("undo") { tab.click(undo_in_workshop) }
     if change.ends_with("tab") {
       picture = if change == "tab" { "222 344 343" } else { "342 443 232" }
       tab.store(:local, "draft", json.encode(sketched(picture)), is_heard: change == "tab")
@@ -74,6 +73,6 @@ test "of two searches, the later one's par is kept" {
   expect search_for(tab, 2) == ""
   wait(6s)
   expect verdict_shown(tab) == "Par 2."
-  tab.click(undo_button)
-  expect tab.is_disabled(undo_button)
+  tab.click(undo_in_workshop)
+  expect tab.is_disabled(undo_in_workshop)
 }

@@ -1,20 +1,14 @@
 // What a tab holds while storage is full, and what becomes of it once there's room.
 import test_tabs { BrowserTab, css, wait }
-import ./making {
-  draft_shown, draw, film_open, make_film, open_question, open_slow_game, own_films, remove_film,
-  save_as,
-}
-import ./screen { choose_film }
+import ./collecting { open_question, own_films, remove_film }
+import ./making { draft_shown, draw, make_film, save_as }
+import ./playing { choose_film, film_open, open_slow_game, shows_notice }
 
 with test_tabs
 
 const link_to_old = "/#T2xk.square3-aaaaaaaaa-333333333-444333222"
 const link_to_new = "/#TmV3.square3-aaaaaaaaa-333333333-444243222"
 const link_to_spare = "/#U3BhcmU.square3-aaaaaaaaa-333333333-243243243"
-
-pub fn shows_notice(tab: BrowserTab) -> Bool {
-  tab.has_text(css("body"), "Your changes couldn't be saved on this device.")
-}
 
 fn dismiss_notice(tab: BrowserTab) {
   wait(600ms)

@@ -1,8 +1,8 @@
 import test_tabs { BrowserTab, TestColor, css, role, wait }
 import ./levels { levels }
 import ./model { Board }
+import ./playing { choose_film, open_game, turn, turns_taken }
 import ./reading { contrast }
-import ./screen { choose_film, open_game, turn, turns_taken }
 
 with test_tabs
 

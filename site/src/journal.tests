@@ -1,4 +1,5 @@
 import json
+import ./agreement { expect_agreement }
 import ./levels { levels }
 import ./model { Model }
 import ./solver { shortest_win }
@@ -48,14 +49,6 @@ fn follow(edit model: Model, step: Step) {
     :dip_again => model.dip_again()
     :hint => model.take_hint()
   }
-}
-
-fn expect_agreement(attempt: Attempt, model: Model) {
-  (game, board) = (attempt.game, model.board)
-  expect game.film.patches.map(patch => Int(patch.thickness)) == board.cells.map(cell => cell.units)
-  expect (Int(game.lowest), game.turns) == (board.lowest, board.turns)
-  expect attempt.can_undo() == not model.earlier.is_empty()
-  expect (attempt.effort.turns, attempt.effort.had_hint) == (model.turns_spent, model.had_hint)
 }
 
 // On Sunset, B matches, and D, A, D pops.

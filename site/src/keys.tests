@@ -1,5 +1,6 @@
 import test_tabs { css, role, wait }
-import ./screen { choose_film, film_colors, open_game, place_on, turns_taken }
+import ./playing { open_game, turns_taken }
+import ./screen { place_on }
 
 with test_tabs
 

@@ -1,6 +1,7 @@
-import test_tabs { BrowserTab, css }
+import test_tabs { css }
+import ./playing { open_film }
 import ./reading { chip_on, text_at }
-import ./screen { open_film, patch_color }
+import ./screen { patch_color }
 
 with test_tabs
 

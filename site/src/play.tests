@@ -2,7 +2,7 @@ import random
 import test_tabs { BrowserTab, css, role, wait }
 import ./levels { levels }
 import ./model { Board, Cell, Model }
-import ./screen { choose_film, open_game }
+import ./playing { choose_film, open_game }
 
 with test_tabs
 

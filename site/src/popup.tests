@@ -1,49 +1,10 @@
 // A dialog lies over the wand, so nothing that's done to a dialog should turn it.
-import math { tau }
-import test_tabs { BrowserTab, css, role, wait }
-import ./making { film_open, make_film, open_slow_game }
-import ./screen { choose_film, open_film, place_on, turns_taken }
+import test_tabs { css, role, wait }
+import ./making { make_film }
+import ./playing { choose_film, film_open, open_film, open_slow_game, turns_taken }
+import ./pointer { Hand, Spot, bead_spot, middle_of }
 
 with test_tabs
-
-type Hand = mouse | finger
-
-// Where a side's bead is in the window, while side A is lowest.
-fn bead_in_window(tab: BrowserTab, side: Int, sides: Int) -> (F64, F64) {
-  (angle, radius) = (tau * F64(side) / F64(sides), if sides == 4 { 1.045 } else { 1.125 })
-  (left, top) = place_on(tab, css("#film"), radius * angle.sin(), radius * angle.cos())
-  film = tab.bounding_box(css("#film"))
-  (film.x + left, film.y + top)
-}
-
-fn Hand.put_down(self, tab: BrowserTab, place: (F64, F64)) {
-  target = if tab.is_visible(role(:dialog)) { role(:dialog) } else { css("#film") }
-  box = tab.bounding_box(target)
-  if self == :finger {
-    tab.finger_down(target, place.0 - box.x, place.1 - box.y)
-  } else {
-    tab.point_at(target, place.0 - box.x, place.1 - box.y)
-    tab.pointer_down()
-  }
-}
-
-fn Hand.drag_to(self, tab: BrowserTab, place: (F64, F64)) {
-  film = tab.bounding_box(css("#film"))
-  if self == :finger {
-    tab.finger_move(css("#film"), place.0 - film.x, place.1 - film.y)
-  } else {
-    tab.point_at(css("#film"), place.0 - film.x, place.1 - film.y)
-  }
-}
-
-fn Hand.lift(self, tab: BrowserTab) {
-  if self == :finger { tab.finger_up() } else { tab.pointer_up() }
-}
-
-fn Hand.tap(self, tab: BrowserTab, place: (F64, F64)) {
-  @put_down(tab, place)
-  @lift(tab)
-}
 
 test "a double press on a dialog or beside it never reaches a bead, but a later press does" {
   set_time_limit(5m)
@@ -54,10 +15,10 @@ test "a double press on a dialog or beside it never reaches a bead, but a later 
   for side in 1..board.sides {
     spent = turns_taken(tab)
     tab.press(key)
-    place = bead_in_window(tab, side, board.sides)
-    hand.tap(tab, place)
+    place = bead_spot(tab, side, sides: board.sides)
+    hand.click(tab, place.on_top(tab))
     wait(200ms)
-    hand.tap(tab, (place.0 + 3.0, place.1 - 2.0))
+    hand.click(tab, place.moved(3.0, -2.0).on_top(tab))
     if tab.is_visible(role(:dialog)) { tab.press("escape") }
 
     // The first press may have opened another film.
@@ -70,7 +31,7 @@ test "a double press on a dialog or beside it never reaches a bead, but a later 
     }
 
     before = turns_taken(tab).to_int() else panic("Turns is a number")
-    hand.tap(tab, place)
+    hand.click(tab, place)
     expect turns_taken(tab) == "{before + 1}"
     tab.press("z")
     wait(600ms)
@@ -80,15 +41,15 @@ test "a double press on a dialog or beside it never reaches a bead, but a later 
 test "a quick press on another bead counts, just after a press has closed a dialog" {
   (tab, _) = open_film("Sunset", "")
   tab.press("?")
-  Hand.mouse.tap(tab, bead_in_window(tab, 3, 4))
-  Hand.mouse.tap(tab, bead_in_window(tab, 1, 4))
+  Hand.mouse.click(tab, bead_spot(tab, 3).on_top(tab))
+  Hand.mouse.click(tab, bead_spot(tab, 1).on_top(tab))
   expect tab.name_of(css("#film")).contains("side B lowest")
 }
 
 test "a drag that's let go behind the help takes no turn" {
   (tab, _) = open_film("Sunset", "")
-  Hand.mouse.put_down(tab, bead_in_window(tab, 3, 4))
-  Hand.mouse.drag_to(tab, bead_in_window(tab, 0, 4))
+  Hand.mouse.put_down(tab, bead_spot(tab, 3))
+  Hand.mouse.drag_to(tab, bead_spot(tab, 0))
   tab.press("?")
   tab.pointer_up()
   tab.press("escape")
@@ -100,7 +61,7 @@ test "any dialog takes the wand out of the hand that holds it, which can then ta
   (hand, is_dragging) = (each(Hand.mouse, Hand.finger), each(true, false))
   (tab, _) = open_film("Undertow", "")
   tab.resize(390, 800)
-  (bead, bottom) = (bead_in_window(tab, 1, 4), bead_in_window(tab, 0, 4))
+  (bead, bottom) = (bead_spot(tab, 1), bead_spot(tab, 0))
   for (focused, key, lifts_behind_it) in [
     ("Mute", "g", true), ("Mute", "?", false), ("Films", "enter", false),
     ("How to play", "enter", true),
@@ -122,18 +83,13 @@ test "any dialog takes the wand out of the hand that holds it, which can then ta
   expect tab.name_of(css("#film")).contains("side B lowest")
 }
 
-fn middle_of(tab: BrowserTab, target: Str) -> (F64, F64) {
-  box = tab.bounding_box(target)
-  (box.x + box.width / 2.0, box.y + box.height / 2.0)
-}
-
 test "the question takes the wand out of the hand, and a double press on it never grabs it" {
   set_time_limit(5m)
   hand = each(Hand.mouse, Hand.finger)
   tab = open_slow_game()
   make_film(tab, "Mine", "444 243 222")
   wait(600ms)
-  hand.put_down(tab, bead_in_window(tab, 1, 4))
+  hand.put_down(tab, bead_spot(tab, 1))
   tab.press_in("Remove film", "enter")
   tab.press("escape")
   hand.lift(tab)
@@ -143,11 +99,11 @@ test "the question takes the wand out of the hand, and a double press on it neve
   for (pause, shown) in [(200ms, "Mine A 0"), (600ms, "Mine B 1")] {
     tab.press_in("Remove film", "enter")
     wait(600ms)
-    place = middle_of(tab, "Keep")
-    hand.tap(tab, place)
+    place = middle_of(tab, "Keep").within(tab, css("#film"))
+    hand.click(tab, place.on_top(tab))
     wait(pause)
     hand.put_down(tab, place)
-    hand.drag_to(tab, bead_in_window(tab, 0, 4))
+    hand.drag_to(tab, bead_spot(tab, 0))
     hand.lift(tab)
     expect film_open(tab) == shown
   }
@@ -161,23 +117,21 @@ test "a double press on Remove film doesn't answer, even where Remove appears un
   tab.resize(320, 256)
   tab.scroll_by(css(".heading"), 0.0, 2000.0)
   wait(600ms)
-  button = tab.bounding_box("Remove film")
-  place = (button.x + 233.0, button.y + 3.0)
+  place = Spot { target: css(".remove"), x: 233.0, y: 3.0 }
 
   // The browser counts a mouse's clicks, and only `double_click` has it count to two.
   if hand == :mouse {
-    tab.point_at("Remove film", 233.0, 3.0)
+    tab.point_at(place.target, place.x, place.y)
     tab.double_click("Remove film")
   } else {
-    tab.finger_down("Remove film", 233.0, 3.0)
-    tab.finger_up()
+    hand.click(tab, place)
     wait(200ms)
-    hand.tap(tab, place)
+    hand.click(tab, place.on_top(tab))
   }
 
   expect tab.is_visible("Keep") and not tab.is_visible("Film removed.")
   wait(600ms)
-  hand.tap(tab, place)
+  hand.click(tab, place.on_top(tab))
   expect tab.is_visible("Film removed.")
 }
 
@@ -187,10 +141,10 @@ test "a press that closes a dialog guards a bead 30 px away, but not one 50 px a
   tab.resize(1280, 800)
   tab.click("How to play")
   wait(600ms)
-  bead = bead_in_window(tab, 3, 4)
-  Hand.mouse.tap(tab, (bead.0, bead.1 - above))
+  bead = bead_spot(tab, 3)
+  Hand.mouse.click(tab, bead.moved(0.0, -above).on_top(tab))
   expect not tab.is_visible(role(:dialog))
   wait(200ms)
-  Hand.mouse.tap(tab, bead)
+  Hand.mouse.click(tab, bead)
   expect film_open(tab) == shown
 }

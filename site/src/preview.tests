@@ -1,7 +1,8 @@
 import test_tabs { BrowserTab, css, wait }
 import ./model { Cell }
+import ./playing { open_film, open_game, turn }
 import ./reading { chip_on, text_at }
-import ./screen { color_on, film_colors, has_color, open_film, open_game, turn }
+import ./screen { color_on, film_colors, has_color, place_on }
 
 with test_tabs
 
@@ -26,7 +27,7 @@ test "a preview marks the patch that would run out" {
   tab = open_game()
   turn(tab, "DA")
   wait(2s)
-  (left, top) = screen.place_on(tab, css("#film"), 0.613 + 0.159, -0.613)
+  (left, top) = place_on(tab, css("#film"), 0.613 + 0.159, -0.613)
   expect tab.color_at(css("#film"), left, top).r < 100
   tab.hover("Turn D down, which pops the film")
   wait(400ms)

@@ -1,15 +1,14 @@
 import test_tabs { BrowserTab, becomes_true, css, role, wait }
-import ./making {
-  copy_link, draft_shown, film_open, make_film, open_as_friend, open_question, open_slow_game,
-  own_films, remove_film,
+import ./collecting {
+  already_here, copy_link, open_as_friend, open_question, own_films, remove_film,
 }
-import ./screen { choose_film, turn }
+import ./making { draft_shown, make_film }
+import ./playing { choose_film, film_open, open_slow_game, turn }
 
 with test_tabs
 
 const question = "Remove “Two”?"
 const removed = "Film removed."
-const already_here = "You already have this film."
 const all_three: List<Text> = ["1. One", "2. Two", "3. Three"]
 const id_of_one = "square3-aaaaaaaaa-333333333-444243222"
 const id_of_two = "square3-aaaaaaaaa-333333333-222344343"

@@ -1,27 +1,16 @@
-import test_tabs { BrowserTab, css, open_blank_tab, role, wait }
+import test_tabs { css, open_blank_tab, role }
 import time
-import ./making { copy_link, film_open, make_film, open_slow_game }
-import ./screen { choose_film, film_colors, open_game, turn, turns_taken }
+import ./collecting { copy_link }
+import ./making { make_film }
+import ./playing {
+  choose_film, ending, film_open, full_notice, open_game, open_slow_game, shows_notice, star_total,
+  try_on, turn, turns_taken,
+}
+import ./screen { film_colors }
 
 with test_tabs
 
 const fresh_sash = "The film, with side A lowest. Its columns are 3 2 1, 4 3 2, 3 5 5."
-const full_notice = "Your changes couldn't be saved on this device."
-
-// The lowest side and the turns spent, as in "C 1".
-fn side_and_turns(tab: BrowserTab) -> Text {
-  "{tab.name_of(css("#film")).words().list()[4]} {turns_taken(tab)}"
-}
-
-fn side_and_turns_on(tab: BrowserTab, film: Str) -> Text {
-  choose_film(tab, film)
-  side_and_turns(tab)
-}
-
-fn ending(tab: BrowserTab) -> Text {
-  wait(2s)
-  tab.texts(css(".ending p")).join("")
-}
 
 test "a reload keeps a try's turns and its hint, until it has matched" {
   set_time_limit(120s)
@@ -37,7 +26,7 @@ test "a reload keeps a try's turns and its hint, until it has matched" {
   turn(tab, "B")
   expect ending(tab) == "Matched! ★☆☆ 1 turn wasted, with a hint." and turns_taken(tab) == "2"
   tab.reload()
-  expect film_colors(tab) == "333 333 333" and side_and_turns(tab) == "A 0"
+  expect film_colors(tab) == "333 333 333" and film_open(tab) == "Sunset A 0"
   expect tab.is_disabled("Undo") and not tab.is_visible("Hint used")
   turn(tab, "B")
   expect ending(tab) == "Matched! ★★★ No turn wasted, and no hint."
@@ -67,9 +56,9 @@ test "a dip that's part of a try can be undone after a reload" {
   turn(tab, "C")
   tab.click("Dip again")
   tab.reload()
-  expect film_colors(tab) == "333 333 333" and side_and_turns(tab) == "A 1"
+  expect film_colors(tab) == "333 333 333" and film_open(tab) == "Sunset A 1"
   tab.click("Undo")
-  expect side_and_turns(tab) == "C 1"
+  expect film_open(tab) == "Sunset C 1"
   tab.click("Dip again")
   turn(tab, "B")
   expect ending(tab) == "Matched! ★★☆ 1 turn wasted, and no hint." and turns_taken(tab) == "2"
@@ -81,7 +70,7 @@ test "a match that's undone carries on its try, and one that's dipped again does
   (tool, kept) = each(("Undo", "A 1"), ("Dip again", "A 0"))
   tab.click(tool)
   tab.reload()
-  expect side_and_turns(tab) == kept
+  expect film_open(tab) == "Sunset {kept}"
   tab.click("Films")
   expect tab.is_visible("You have 3 of 54 stars.")
 }
@@ -95,7 +84,7 @@ test "two tabs keep each other's tries" {
   turn(second, "C")
   turn(first, "D")
   for tab in [open_game(), first, second] {
-    expect ["Sash", "Undertow"].map(film => side_and_turns_on(tab, film)) == ["D 2", "C 1"]
+    expect ["Sash", "Undertow"].map(film => try_on(tab, film)) == ["Sash D 2", "Undertow C 1"]
   }
 }
 
@@ -104,13 +93,13 @@ test "of two tabs on one film, the last to change it is kept" {
   (first, second) = (open_game(), open_game())
   turn(first, "DA")
   turn(second, "C")
-  expect side_and_turns(first) == "A 2"
+  expect film_open(first) == "Sunset A 2"
 
   // Neither a key that does nothing nor leaving the film is a change.
   first.press("a")
   choose_film(first, each("Sunset", "Jewel"))
-  expect side_and_turns_on(first, "Sunset") == "C 1"
-  expect side_and_turns(open_game()) == "C 1"
+  expect try_on(first, "Sunset") == "Sunset C 1"
+  expect film_open(open_game()) == "Sunset C 1"
 }
 
 test "a damaged try gives way to a fresh dip, and costs nothing else" {
@@ -130,10 +119,10 @@ test "a damaged try gives way to a fresh dip, and costs nothing else" {
     expect tab.is_disabled("Undo") and not tab.is_visible("Hint used")
     turn(tab, "C")
     tab.reload()
-    expect side_and_turns(tab) == "C 1"
+    expect film_open(tab) == "Sash C 1"
   }
 
-  expect side_and_turns_on(tab, "Undertow") == "C 1"
+  expect try_on(tab, "Undertow") == "Undertow C 1"
   tab.click("Films")
   expect tab.is_visible("Sunset, 3 stars")
 }
@@ -151,16 +140,16 @@ test "while storage is full, play goes on with a notice, and a try is saved once
   set_time_limit(120s)
   tab = open_game()
   tab.set_storage_full(true)
-  expect not tab.has_text(css("body"), full_notice)
+  expect not shows_notice(tab)
   tab.press("c")
   expect tab.has_text(role(:alert), full_notice)
   choose_film(tab, "Sash")
-  expect side_and_turns_on(tab, "Sunset") == "C 1"
+  expect try_on(tab, "Sunset") == "Sunset C 1"
   choose_film(tab, "Sash")
   tab.set_storage_full(false)
   tab.press("c")
   tab.reload()
-  expect ["Sunset", "Sash"].map(film => side_and_turns_on(tab, film)) == ["C 1", "C 1"]
+  expect ["Sunset", "Sash"].map(film => try_on(tab, film)) == ["Sunset C 1", "Sash C 1"]
 }
 
 test "a save that's tried again doesn't replace another tab's later change" {
@@ -172,7 +161,7 @@ test "a save that's tried again doesn't replace another tab's later change" {
   turn(second, "DA")
   choose_film(first, "Sash")
   first.press("c")
-  expect side_and_turns_on(open_game(), "Sunset") == "A 2"
+  expect try_on(open_game(), "Sunset") == "Sunset A 2"
 }
 
 test "a tab that slept through others' changes neither erases them nor misses them" {
@@ -185,13 +174,7 @@ test "a tab that slept through others' changes neither erases them nor misses th
 
   tab.show()
   turn(tab, "D")
-  expect ["Sash", "Undertow"].map(film => side_and_turns_on(tab, film)) == ["C 1", "C 1"]
-}
-
-fn stars_after_reload(tab: BrowserTab) -> Text {
-  tab.reload()
-  tab.click("Films")
-  tab.texts(css("dialog > p"))[0]
+  expect ["Sash", "Undertow"].map(film => try_on(tab, film)) == ["Sash C 1", "Undertow C 1"]
 }
 
 test "stars that had no room are saved at the next step, even if another tab has saved since" {
@@ -204,10 +187,12 @@ test "stars that had no room are saved at the next step, even if another tab has
     choose_film(second, "Ribbons")
     second.press("c")
     first.press("z")
-    expect stars_after_reload(first) == "You have 6 of 54 stars."
+    first.reload()
+    expect star_total(first) == "You have 6 of 54 stars."
   } else {
     first.press("z")
-    expect stars_after_reload(first) == "You have 3 of 54 stars."
+    first.reload()
+    expect star_total(first) == "You have 3 of 54 stars."
   }
 }
 
@@ -215,7 +200,8 @@ test "a star outlasts the save of a tab that hadn't heard of it yet" {
   tab = open_game()
   tab.press("b")
   tab.store(:local, "progress", `{"best":{"Rose":2},"current_level":"Sash"}`)
-  expect stars_after_reload(tab) == "You have 5 of 54 stars." and tab.is_visible("Film 6 of 18")
+  tab.reload()
+  expect star_total(tab) == "You have 5 of 54 stars." and tab.is_visible("Film 6 of 18")
 }
 
 test "choosing the film that's already open makes it the last opened" {

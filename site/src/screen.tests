@@ -1,15 +1,7 @@
 // Helpers for page tests, which read the canvases back as a person would.
-import test_tabs { BrowserTab, css, open_blank_tab, wait }
+import test_tabs { BrowserTab, css, wait }
 import ./helpers { thickness_seen }
-import ./levels { levels }
-import ./model { Board, Cell }
-
-pub fn open_game() -> BrowserTab {
-  tab = open_blank_tab()
-  tab.visit("/")
-  tab.set_frame_rate(4)
-  tab
-}
+import ./model { Cell }
 
 // Where a point of the wand's layout is on a canvas.
 pub fn place_on(tab: BrowserTab, canvas: Str, x: F64, y: F64) -> (F64, F64) {
@@ -61,34 +53,4 @@ pub fn is_white(tab: BrowserTab, canvas: Str, x: F64, y: F64) -> Bool {
 pub fn film_colors(tab: BrowserTab) -> Text {
   wait(2s)
   colors_on(tab, css("#film"))
-}
-
-// Presses the buttons for some sides, such as "BD", slowly enough that no two are a double click.
-pub fn turn(tab: BrowserTab, letters: Str) {
-  for letter in letters.chars {
-    wait(510ms)
-    tab.click("Turn {letter} down")
-  }
-}
-
-pub fn turns_taken(tab: BrowserTab) -> Text { tab.texts(css(".counts dd"))[1] }
-
-pub fn choose_film(tab: BrowserTab, name: Str) {
-  tab.click("Films")
-  tab.click(css(".films button[aria-label^='{name},']"))
-}
-
-// Opens a film and brings down some sides, such as "BD". The board is what it should then show.
-pub fn open_film(name: Str, letters: Str) -> (BrowserTab, Board) {
-  tab = open_game()
-  tab.set_reduced_motion(true)
-  choose_film(tab, name)
-  var board = Board(levels.first_where(level => level.name == name) else panic("no such film"))
-  for letter in letters.lower_ascii().bytes {
-    tab.press("{Char(letter)}")
-    board = board.after(letter - 'a')
-  }
-
-  wait(500ms)
-  (tab, board)
 }

@@ -1,9 +1,7 @@
 import test_tabs { BrowserTab, css, open_blank_tab, role }
-import ./making {
-  copy_link, ending, film_open, make_film, open_as_friend, open_slow_game, own_films, save_as,
-  search_for, verdict_shown,
-}
-import ./screen { choose_film, turn }
+import ./collecting { already_here, copy_link, open_as_friend, own_films }
+import ./making { make_film, save_as, search_for, verdict_shown }
+import ./playing { choose_film, ending, film_open, full_notice, open_slow_game, turn }
 
 with test_tabs
 
@@ -24,10 +22,10 @@ test "a link gives a friend the film and its name, but nothing of the try" {
   expect not tab.is_visible("Hint used") and tab.address() == "/"
   turn(tab, "C")
   tab.visit(link)
-  expect film_open(tab) == "{odd_name} C 1" and tab.is_visible("You already have this film.")
+  expect film_open(tab) == "{odd_name} C 1" and tab.is_visible(already_here)
   expect own_films(tab) == ["{odd_name}, 0 stars, in progress"]
   turn(tab, "DB")
-  expect ending(tab) == "Matched! ★★★ No turn wasted, and no hint."
+  expect ending(tab, after: 6s) == "Matched! ★★★ No turn wasted, and no hint."
   choose_film(tab, "Sunset")
   tab.reload()
   expect film_open(tab) == "Sunset A 0"
@@ -38,7 +36,7 @@ test "a link to one of the 18 opens it, and adds nothing" {
   maker = open_slow_game()
   choose_film(maker, "Rose")
   tab = open_as_friend(copy_link(maker))
-  expect tab.is_visible("Film 17 of 18") and tab.is_visible("You already have this film.")
+  expect tab.is_visible("Film 17 of 18") and tab.is_visible(already_here)
   expect own_films(tab).is_empty()
 }
 
@@ -87,7 +85,7 @@ test "while storage is full, a link can be opened, edited, given a dip, saved an
   tab = open_blank_tab()
   tab.set_storage_full(true)
   tab.visit(link_to_mine)
-  expect tab.has_text(role(:alert), "Your changes couldn't be saved on this device.")
+  expect tab.has_text(role(:alert), full_notice)
   expect copy_link(tab) == link_to_mine
   tab.click("Edit a copy")
   expect search_for(tab, 2) == "" and verdict_shown(tab) == "Par 2."

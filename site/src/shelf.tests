@@ -1,19 +1,17 @@
 import test_tabs { css, role, wait }
+import ./collecting { already_here, own_film, own_films }
 import ./finder { find_dip }
 import ./helpers { random_design }
 import ./making {
-  draft_shown, draw, ending, film_open, make_film, open_slow_game, open_workshop, own_film,
-  own_films, save_as, search_for, verdict_shown,
+  draft_shown, draw, make_film, open_workshop, save_as, search_for, undo_in_workshop, verdict_shown,
 }
-import ./screen { choose_film, turn }
+import ./playing { choose_film, ending, film_open, full_notice, open_slow_game, turn }
 
 with test_tabs
 
 const three_stars = "Matched! ★★★ No turn wasted, and no hint."
 const first_key = "film/square3-aaaaaaaaa-333333333-444243222"
 const second_key = "film/square3-aaaaaaaaa-333333333-222344343"
-const full_notice = "Your changes couldn't be saved on this device."
-const already_here = "You already have this film."
 
 test "a draft with no par can't be saved, and nor can an empty or a long name" {
   set_time_limit(120s)
@@ -52,7 +50,7 @@ test "films that share a name keep their own tries and stars, apart from the 54"
   tab.reload()
   expect film_open(tab) == "Sash D 2" and tab.is_visible("Your film 2 of 2")
   turn(tab, "BA")
-  expect ending(tab) == three_stars
+  expect ending(tab, after: 6s) == three_stars
   expect own_films(tab) == ["Sash, 0 stars, in progress", "Sash, 3 stars"]
   tab.click("See all films")
   expect tab.is_visible("You have 0 of 54 stars.")
@@ -71,12 +69,12 @@ test "Next film stays within each list" {
   make_film(tab, "Second", "222 344 343")
   choose_film(tab, "First")
   turn(tab, "CDB")
-  expect ending(tab) == three_stars
+  expect ending(tab, after: 6s) == three_stars
   tab.click("Next film")
   expect film_open(tab) == "Second A 0"
   choose_film(tab, "Crown")
   turn(tab, "DBDBAC")
-  expect ending(tab) == three_stars and tab.is_visible("See all films")
+  expect ending(tab, after: 6s) == three_stars and tab.is_visible("See all films")
 }
 
 test "saving a film that's already here opens it, but other threads make another film" {
@@ -111,7 +109,7 @@ test "the hints match a film with a found dip in its par" {
   choose_film(tab, "Daisy")
   tab.click("Edit a copy")
   expect search_for(tab, 5) == ""
-  tab.click(css(".verdict button"))
+  tab.click(undo_in_workshop)
   expect search_for(tab, 5) == ""
   save_as(tab, "Long daisy")
   for _ in 0..5 {
@@ -119,7 +117,7 @@ test "the hints match a film with a found dip in its par" {
     turn(tab, tab.texts(css(".advice"))[0].words().list()[2])
   }
 
-  expect ending(tab) == "Matched! ★★☆ No turn wasted, with a hint."
+  expect ending(tab, after: 6s) == "Matched! ★★☆ No turn wasted, with a hint."
 }
 
 fn label_text(name: Str) -> Text {

@@ -1,6 +1,7 @@
 import math { tau }
 import test_tabs { BrowserTab, css, wait }
-import ./screen { film_colors, open_film, open_game, place_on, turns_taken }
+import ./playing { open_film, open_game, turns_taken }
+import ./screen { colors_on, film_colors, place_on }
 
 with test_tabs
 
@@ -60,7 +61,7 @@ test "a touch that's interrupted puts the wand back" {
   tab.cancel_touch()
   wait(1s)
   expect turns_taken(tab) == "0"
-  expect screen.colors_on(tab, css("#target")) == "234 234 234"
+  expect colors_on(tab, css("#target")) == "234 234 234"
 }
 
 test "a second finger neither takes the wand nor lets it go" {

@@ -1,24 +1,12 @@
 // A tab that has had no room follows the same rules as any other.
 import random
-import test_tabs { BrowserTab, becomes_true, css }
-import ./full_storage { shows_notice }
-import ./making { draw, film_open, open_slow_game, shown_in }
-import ./screen { choose_film }
+import test_tabs { BrowserTab, becomes_true }
+import ./making { draw, shown_in, undo_in_workshop }
+import ./playing {
+  choose_film, film_open, name_shown, open_slow_game, press_keys, shows_notice, star_total,
+}
 
 with test_tabs
-
-const undo_in_workshop = css(".verdict button")
-
-fn press_keys(tab: BrowserTab, keys: Str) {
-  for key in keys.chars { tab.press("{key}") }
-}
-
-fn star_total(tab: BrowserTab) -> Text {
-  tab.press("g")
-  total = tab.texts(css("dialog > p"))[0]
-  tab.press("escape")
-  total
-}
 
 test "a draft that had no room gives way to another tab's later one, and so does its Undo" {
   set_time_limit(5m)
@@ -260,8 +248,6 @@ fn Session.check_all(edit self, number: Int) {
   tab.click("Make a film")
   @check(number, "draft", shown_in(tab, "dip"))
 }
-
-fn name_shown(tab: BrowserTab) -> Text { tab.texts(css(".heading h2"))[0] }
 
 fn sound_shown(tab: BrowserTab) -> Text {
   if tab.is_visible("Mute") { "Mute" } else { "Unmute" }

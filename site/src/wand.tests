@@ -2,10 +2,11 @@ import math { tau }
 import test_tabs { BrowserTab, css, wait }
 import ./helpers { sketched }
 import ./levels { levels }
-import ./making { draw, ending, save_as }
+import ./making { draw, save_as }
 import ./model { Board, board_of }
+import ./playing { choose_film, ending, open_film, open_game }
 import ./reading { text_at }
-import ./screen { choose_film, has_color, open_film, open_game, patch_color }
+import ./screen { has_color, patch_color }
 
 with test_tabs
 

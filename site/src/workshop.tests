@@ -2,13 +2,14 @@ import json
 import test_tabs { BrowserTab, css }
 import ./design { Design }
 import ./helpers { random_design }
-import ./making { draft_shown, draw, open_workshop, patch_of, shown_in, verdict_shown }
+import ./making {
+  draft_shown, draw, open_workshop, patch_of, shown_in, undo_in_workshop, verdict_shown,
+}
 import ./model { board_of }
-import ./screen { choose_film, open_game, turn, turns_taken }
+import ./playing { choose_film, open_game, turn, turns_taken }
 
 with test_tabs
 
-const undo = css(".verdict button")
 const first_draft = "aaaaaaaaa 333333333 333333333"
 
 test "the verdict follows each change, and the draft outlasts a reload" {
@@ -154,7 +155,7 @@ test "of two tabs' drafts, the last changed is kept" {
   (first, second) = (open_workshop(), open_workshop())
   draw(second, "picture", "444 333 333")
   draw(first, "picture", "222 333 333")
-  expect second.is_disabled(undo) and first.is_enabled(undo)
+  expect second.is_disabled(undo_in_workshop) and first.is_enabled(undo_in_workshop)
   second.reload()
   second.click("Make a film")
   expect draft_shown(second) == "aaaaaaaaa 333333333 222333333"
@@ -193,7 +194,7 @@ test "a copy is of the film as it was dipped, and editing it leaves the film and
 test "Undo takes back a copy, a new wand and each stroke, and skips what changed nothing" {
   set_time_limit(120s)
   tab = open_workshop()
-  expect tab.is_disabled(undo)
+  expect tab.is_disabled(undo_in_workshop)
   draw(tab, "pools", "b")
   tab.double_click(patch_of("dip", 1))
   tab.type("Wand", "Round of 7")
@@ -206,11 +207,11 @@ test "Undo takes back a copy, a new wand and each stroke, and skips what changed
     "baaaaaaaa 333333333 333333333",
     first_draft,
   ] {
-    tab.click(undo)
+    tab.click(undo_in_workshop)
     expect draft_shown(tab) == earlier
   }
 
-  expect tab.is_disabled(undo)
+  expect tab.is_disabled(undo_in_workshop)
   tab.reload()
   tab.click("Make a film")
   expect draft_shown(tab) == first_draft
