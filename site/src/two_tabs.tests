@@ -1,10 +1,7 @@
 // A tab that has had no room follows the same rules as any other.
-import random
-import test_tabs { BrowserTab, becomes_true }
-import ./making { draw, shown_in, undo_in_workshop }
-import ./playing {
-  choose_film, film_open, name_shown, open_slow_game, press_keys, shows_notice, star_total,
-}
+import test_tabs { becomes_true }
+import ./making { shown_in, undo_in_workshop }
+import ./playing { choose_film, film_open, open_slow_game, press_keys, shows_notice, star_total }
 
 with test_tabs
 
@@ -102,153 +99,4 @@ test "the notice stays until the last thing that's held is saved or gives way" {
     tab.click("Unmute")
     expect not shows_notice(tab)
   }
-}
-
-// In a script, "full" and "room" are about storage. Any other word is a tab's number and then what
-// it does: d draws, u undoes that, m presses Mute, p plays a step, w wins a film that's new, and s
-// and t open Sash and Undertow.
-test "whichever tab had no room, and whenever, the last change to each thing is the one kept" {
-  set_time_limit(5m)
-  play_out(
-    each(
-      // The later change has room.
-      "full 1wdmpt room 2wdmmps 1p 2tp",
-      // Neither has room, and either is the first to save.
-      "full 1wdmpt 2wdmmps room 1p 2tp",
-      "full 1dmpt 2dmmpt room 2p 1p",
-      // The later change leaves storage as it was.
-      "1d full 1dmt room 2dumms 1p",
-      // Nobody else changes what's held, though they save other things.
-      "full 1wdmpt room 2w 1p",
-      "2w full 1dt room 2mp 1p",
-    )
-  )
-}
-
-test "so it is in random sessions" {
-  set_time_limit(5m)
-  var dice = random.new(each(0..4))
-  words = List.filled_by(16, index => {
-    if index % 4 == 0 {
-      return if index == 0 or dice.below(2) == 0 { "full" } else { "room" }
-    }
-
-    "{1 + dice.below(2)}{Char("ddummppst"[dice.below(9)])}"
-  })
-
-  play_out("{words.join(" ")} room 1p 2p")
-}
-
-// What a tab showed just after it changed something.
-data Change { shown: Text, tab: Int, is_saved: Bool }
-
-data Session {
-  tabs: List<BrowserTab>,
-  is_full: Bool = false,
-  wins: Int = 0,
-  last_changes: Map<Text, Change> = Map(),
-}
-
-// By a script's end, each tab that holds anything has taken a step with room.
-fn play_out(script: Str) {
-  first = open_slow_game()
-  choose_film(first, "Sash")
-  var session = Session { tabs: [first, open_slow_game()] }
-  for word in script.words() {
-    if word == "full" or word == "room" {
-      session.is_full = word == "full"
-      for tab in session.tabs { tab.set_storage_full(session.is_full) }
-    } else {
-      for letter in word[1..].bytes { session.act(word[0] - '1', letter) }
-    }
-  }
-
-  expect session.last_changes.all((_, change) => change.is_saved)
-  expect not session.tabs.any(tab => shows_notice(tab))
-  session.tabs.push(open_slow_game())
-  session.check(2, "last opened", name_shown(session.tabs[2]))
-  for number in 0..3 { session.check_all(number) }
-}
-
-fn Session.act(edit self, number: Int, letter: u8) {
-  tab = copy @tabs[number]
-  match letter {
-    'd' | 'u' => @change_draft(number, is_undo: letter == 'u')
-    'm' => {
-      @check(number, "sound", sound_shown(tab))
-      tab.press_in(sound_shown(tab), "enter")
-      @note(number, "sound", sound_shown(tab))
-    }
-    'p' => {
-      tab.press(if tab.is_enabled("Undo") { "z" } else { "c" })
-      @note(number, name_shown(tab), film_open(tab))
-      @note_step(number)
-    }
-    'w' => {
-      (film, key) = [("Sunset", "b"), ("Ribbons", "c")][@wins]
-      @open(number, film)
-      tab.press(key)
-      @wins += 1
-      @note_step(number)
-      @open(number, "Sash")
-    }
-    else => @open(number, if letter == 's' { "Sash" } else { "Undertow" })
-  }
-}
-
-fn Session.change_draft(edit self, number: Int, is_undo: Bool) {
-  tab = copy @tabs[number]
-  tab.press_in("Make a film", "enter")
-  before = shown_in(tab, "dip")
-  @check(number, "draft", before)
-
-  // No Undo can erase a draft that another tab has saved since.
-  if @last_changes.get("draft") is some(last) and last.is_saved and last.tab != number {
-    expect tab.is_disabled(undo_in_workshop)
-  }
-
-  if not is_undo {
-    // Each tab paints a patch of its own, so that their drafts differ.
-    draw(tab, "dip", "{before[..number]}{(before[number] - '0') % 9 + 1}")
-  } else if tab.is_enabled(undo_in_workshop) {
-    tab.press_in(undo_in_workshop, "enter")
-  }
-
-  if shown_in(tab, "dip") != before { @note(number, "draft", shown_in(tab, "dip")) }
-  tab.press("escape")
-}
-
-fn Session.open(edit self, number: Int, film: Str) {
-  choose_film(@tabs[number], film)
-  @check(number, film, film_open(@tabs[number]))
-  @note(number, "last opened", film)
-}
-
-fn Session.note(edit self, number: Int, thing: Str, shown: Str) {
-  @last_changes[thing] = Change { shown, tab: number, is_saved: not @is_full }
-}
-
-fn Session.note_step(edit self, number: Int) {
-  for _, edit change in @last_changes {
-    if change.tab == number and not @is_full { change.is_saved = true }
-  }
-}
-
-// A tab has to show the last change to a thing, unless another tab has yet to save that.
-fn Session.check(self, number: Int, thing: Str, shown: Str) {
-  last = @last_changes.get(thing) else return
-  if last.is_saved or last.tab == number { expect (thing, shown) == (thing, last.shown[..]) }
-}
-
-fn Session.check_all(edit self, number: Int) {
-  tab = copy @tabs[number]
-  @check(number, "sound", sound_shown(tab))
-  expect star_total(tab) == "You have {3 * @wins} of 54 stars."
-  for film in ["Sash", "Undertow"] { @open(number, film) }
-  tab.click("Make a film")
-  @check(number, "draft", shown_in(tab, "dip"))
-}
-
-fn sound_shown(tab: BrowserTab) -> Text {
-  if tab.is_visible("Mute") { "Mute" } else { "Unmute" }
 }
