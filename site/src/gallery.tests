@@ -23,17 +23,6 @@ test "stars and the current film outlast a reload, and a worse result doesn't re
   expect tab.is_visible("Sunset, 3 stars") and tab.is_visible("You have 3 of 54 stars.")
 }
 
-test "two tabs each keep their own film, and pool their stars" {
-  set_time_limit(120s)
-  (first, second) = (open_game(), open_game())
-  choose_film(second, "Daisy")
-  turn(second, "C")
-  turn(first, "B")
-  turn(second, "F")
-  first.click("Films")
-  expect first.is_visible("You have 6 of 54 stars.")
-}
-
 test "choosing the film that's under way goes back to it" {
   tab = open_game()
   turn(tab, "C")

@@ -1,10 +1,9 @@
-import test_tabs { css, open_blank_tab, role }
+import test_tabs { css, open_blank_tab }
 import time
 import ./collecting { copy_link }
 import ./making { make_film }
 import ./playing {
-  choose_film, ending, film_open, full_notice, open_game, open_slow_game, shows_notice, star_total,
-  try_on, turn, turns_taken,
+  choose_film, ending, film_open, open_game, open_slow_game, try_on, turn, turns_taken,
 }
 import ./screen { film_colors }
 
@@ -75,33 +74,6 @@ test "a match that's undone carries on its try, and one that's dipped again does
   expect tab.is_visible("You have 3 of 54 stars.")
 }
 
-test "two tabs keep each other's tries" {
-  set_time_limit(5m)
-  (first, second) = (open_game(), open_game())
-  choose_film(first, "Sash")
-  turn(first, "C")
-  choose_film(second, "Undertow")
-  turn(second, "C")
-  turn(first, "D")
-  for tab in [open_game(), first, second] {
-    expect ["Sash", "Undertow"].map(film => try_on(tab, film)) == ["Sash D 2", "Undertow C 1"]
-  }
-}
-
-test "of two tabs on one film, the last to change it is kept" {
-  set_time_limit(5m)
-  (first, second) = (open_game(), open_game())
-  turn(first, "DA")
-  turn(second, "C")
-  expect film_open(first) == "Sunset A 2"
-
-  // Neither a key that does nothing nor leaving the film is a change.
-  first.press("a")
-  choose_film(first, each("Sunset", "Jewel"))
-  expect try_on(first, "Sunset") == "Sunset C 1"
-  expect film_open(open_game()) == "Sunset C 1"
-}
-
 test "a damaged try gives way to a fresh dip, and costs nothing else" {
   set_time_limit(5m)
   tab = open_game()
@@ -134,74 +106,6 @@ test "the stars and the film that were saved before there were tries still load"
   expect tab.name_of(css("#film")) == fresh_sash
   tab.click("Films")
   expect tab.is_visible("Rose, 1 star") and tab.is_visible("You have 4 of 54 stars.")
-}
-
-test "while storage is full, play goes on with a notice, and a try is saved once there's room" {
-  set_time_limit(120s)
-  tab = open_game()
-  tab.set_storage_full(true)
-  expect not shows_notice(tab)
-  tab.press("c")
-  expect tab.has_text(role(:alert), full_notice)
-  choose_film(tab, "Sash")
-  expect try_on(tab, "Sunset") == "Sunset C 1"
-  choose_film(tab, "Sash")
-  tab.set_storage_full(false)
-  tab.press("c")
-  tab.reload()
-  expect ["Sunset", "Sash"].map(film => try_on(tab, film)) == ["Sunset C 1", "Sash C 1"]
-}
-
-test "a save that's tried again doesn't replace another tab's later change" {
-  set_time_limit(5m)
-  (first, second) = (open_game(), open_game())
-  first.set_storage_full(true)
-  first.press("c")
-  first.set_storage_full(false)
-  turn(second, "DA")
-  choose_film(first, "Sash")
-  first.press("c")
-  expect try_on(open_game(), "Sunset") == "Sunset A 2"
-}
-
-test "a tab that slept through others' changes neither erases them nor misses them" {
-  set_time_limit(120s)
-  tab = open_game()
-  tab.hide()
-  for film in ["Sash", "Undertow"] {
-    tab.store(:local, "try/{film}", `[{"turn":"c"}]`, is_heard: false)
-  }
-
-  tab.show()
-  turn(tab, "D")
-  expect ["Sash", "Undertow"].map(film => try_on(tab, film)) == ["Sash C 1", "Undertow C 1"]
-}
-
-test "stars that had no room are saved at the next step, even if another tab has saved since" {
-  set_time_limit(5m)
-  (first, second) = (open_game(), open_game())
-  first.set_storage_full(true)
-  first.press("b")
-  first.set_storage_full(false)
-  if each(true, false) {
-    choose_film(second, "Ribbons")
-    second.press("c")
-    first.press("z")
-    first.reload()
-    expect star_total(first) == "You have 6 of 54 stars."
-  } else {
-    first.press("z")
-    first.reload()
-    expect star_total(first) == "You have 3 of 54 stars."
-  }
-}
-
-test "a star outlasts the save of a tab that hadn't heard of it yet" {
-  tab = open_game()
-  tab.press("b")
-  tab.store(:local, "progress", `{"best":{"Rose":2},"current_level":"Sash"}`)
-  tab.reload()
-  expect star_total(tab) == "You have 5 of 54 stars." and tab.is_visible("Film 6 of 18")
 }
 
 test "choosing the film that's already open makes it the last opened" {

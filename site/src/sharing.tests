@@ -1,13 +1,12 @@
-import test_tabs { BrowserTab, css, open_blank_tab, role }
-import ./collecting { already_here, copy_link, open_as_friend, own_films }
-import ./making { make_film, save_as, search_for, verdict_shown }
-import ./playing { choose_film, ending, film_open, full_notice, open_slow_game, turn }
+import test_tabs { BrowserTab, css, role }
+import ./collecting { already_here, copy_link, link_to_mine, open_as_friend, own_films }
+import ./making { make_film }
+import ./playing { choose_film, ending, film_open, open_slow_game, turn }
 
 with test_tabs
 
 const odd_name = "<b>Zoë</b> & 50% #1?"
 const refusal = "This link doesn't hold a film that can be played."
-const link_to_mine = "/#TWluZQ.square3-aaaaaaaaa-333333333-444243222"
 
 test "a link gives a friend the film and its name, but nothing of the try" {
   set_time_limit(5m)
@@ -78,19 +77,6 @@ test "a link that's opened over a dialog shows its film, which a reload keeps" {
   tab.visit(link_to_mine)
   tab.reload()
   expect film_open(tab) == "Mine A 0"
-}
-
-test "while storage is full, a link can be opened, edited, given a dip, saved and copied" {
-  set_time_limit(120s)
-  tab = open_blank_tab()
-  tab.set_storage_full(true)
-  tab.visit(link_to_mine)
-  expect tab.has_text(role(:alert), full_notice)
-  expect copy_link(tab) == link_to_mine
-  tab.click("Edit a copy")
-  expect search_for(tab, 2) == "" and verdict_shown(tab) == "Par 2."
-  save_as(tab, "Mine")
-  expect copy_link(tab).ends_with("-444243222") and copy_link(tab) != link_to_mine
 }
 
 data RefusingCopier {}

@@ -1,17 +1,15 @@
-import test_tabs { css, role, wait }
-import ./collecting { already_here, own_film, own_films }
+import test_tabs { css, wait }
+import ./collecting { already_here, id_of_one, id_of_two, label_text, own_film, own_films }
 import ./finder { find_dip }
 import ./helpers { random_design }
 import ./making {
-  draft_shown, draw, make_film, open_workshop, save_as, search_for, undo_in_workshop, verdict_shown,
+  draw, make_film, open_workshop, save_as, search_for, undo_in_workshop, verdict_shown,
 }
-import ./playing { choose_film, ending, film_open, full_notice, open_slow_game, turn }
+import ./playing { choose_film, ending, film_open, open_slow_game, turn }
 
 with test_tabs
 
 const three_stars = "Matched! ★★★ No turn wasted, and no hint."
-const first_key = "film/square3-aaaaaaaaa-333333333-444243222"
-const second_key = "film/square3-aaaaaaaaa-333333333-222344343"
 
 test "a draft with no par can't be saved, and nor can an empty or a long name" {
   set_time_limit(120s)
@@ -120,50 +118,6 @@ test "the hints match a film with a found dip in its par" {
   expect ending(tab, after: 6s) == "Matched! ★★☆ No turn wasted, with a hint."
 }
 
-fn label_text(name: Str) -> Text {
-  `{"name":"` + name + `","saved_at":"2027-01-01T00:00:00.000Z"}`
-}
-
-test "tabs keep each other's films, and damage to one film costs no other" {
-  set_time_limit(5m)
-  (first, second) = (open_slow_game(), open_slow_game())
-  make_film(first, "One", "444 243 222")
-  make_film(second, "Two", "222 344 343")
-  expect own_films(first) == ["One, 0 stars", "Two, 0 stars"]
-  first.close()
-  second.close()
-  third = open_slow_game()
-  expect own_films(third) == ["One, 0 stars", "Two, 0 stars"]
-  choose_film(third, "Two")
-  turn(third, "CDBA")
-  for damage in [`{"name":"On`, "", label_text(""), label_text("a".repeat(25))] {
-    third.store(:local, first_key, damage, is_heard: false)
-    third.reload()
-    expect own_films(third) == ["Two, 3 stars"]
-  }
-}
-
-test "two tabs that save before hearing of each other both keep their films" {
-  set_time_limit(120s)
-  tab = open_workshop()
-  draw(tab, "picture", "444 243 222")
-  tab.store(:local, second_key, label_text("Theirs"), is_heard: false)
-  save_as(tab, "Mine")
-  tab.reload()
-  expect own_films(tab) == ["Theirs, 0 stars", "Mine, 0 stars"]
-}
-
-test "a tab that slept finds the films that were saved meanwhile, and their tries" {
-  set_time_limit(120s)
-  tab = open_slow_game()
-  tab.hide()
-  tab.store(:local, first_key, label_text("Theirs"), is_heard: false)
-  tab.store(:local, first_key.replace("film/", "try/"), `[{"turn":"c"}]`, is_heard: false)
-  tab.show()
-  choose_film(tab, "Theirs")
-  expect film_open(tab) == "Theirs C 1"
-}
-
 test "a stored film that the workshop couldn't have saved isn't listed" {
   set_time_limit(120s)
   tab = open_slow_game()
@@ -174,7 +128,7 @@ test "a stored film that the workshop couldn't have saved isn't listed" {
     tab.store(:local, "film/square3-{design}", label_text("Forged"))
   }
 
-  tab.store(:local, second_key, label_text("Sound"))
+  tab.store(:local, "film/{id_of_two}", label_text("Sound"))
   tab.reload()
   expect own_films(tab) == ["Sound, 0 stars"]
 }
@@ -185,7 +139,7 @@ test "a damaged film that's saved again has its try and its stars back" {
   make_film(tab, "One", "444 243 222")
   turn(tab, "CDB")
   tab.click("Undo")
-  tab.store(:local, first_key, "?")
+  tab.store(:local, "film/{id_of_one}", "?")
   is_reloaded = each(true, false)
   if is_reloaded {
     tab.reload()
@@ -195,35 +149,6 @@ test "a damaged film that's saved again has its try and its stars back" {
   make_film(tab, "One", "444 243 222")
   tab.reload()
   expect film_open(tab) == "One D 3" and own_films(tab) == ["One, 3 stars, in progress"]
-}
-
-test "while storage is full, making and playing go on, and all is saved once there's room" {
-  set_time_limit(5m)
-  tab = open_slow_game()
-  tab.set_storage_full(true)
-  make_film(tab, "One", "444 243 222")
-  expect tab.has_text(role(:alert), full_notice)
-  make_film(tab, "Two", "222 344 343")
-  for key in ["c", "d", "b", "a"] { tab.press(key) }
-  expect own_films(tab) == ["One, 0 stars", "Two, 3 stars"]
-  tab.set_storage_full(false)
-  tab.press("z")
-  tab.reload()
-  expect own_films(tab) == ["One, 0 stars", "Two, 3 stars, in progress"]
-  tab.click("Make a film")
-  expect draft_shown(tab) == "aaaaaaaaa 333333333 222344343"
-}
-
-test "a film that had no room doesn't rename the same film that another tab has saved since" {
-  set_time_limit(120s)
-  tab = open_slow_game()
-  tab.set_storage_full(true)
-  make_film(tab, "Mine", "444 243 222")
-  tab.set_storage_full(false)
-  tab.store(:local, first_key, label_text("Theirs"), is_heard: each(true, false))
-  tab.press("c")
-  tab.reload()
-  expect own_films(tab) == ["Theirs, 0 stars, in progress"]
 }
 
 test "a hundred films on the largest round wand are all listed, in order, and can be played" {

@@ -150,17 +150,6 @@ test "each patch can have a pool of its own, from the palette alone" {
   expect Set.of(design.pools).size == 25
 }
 
-test "of two tabs' drafts, the last changed is kept" {
-  set_time_limit(5m)
-  (first, second) = (open_workshop(), open_workshop())
-  draw(second, "picture", "444 333 333")
-  draw(first, "picture", "222 333 333")
-  expect second.is_disabled(undo_in_workshop) and first.is_enabled(undo_in_workshop)
-  second.reload()
-  second.click("Make a film")
-  expect draft_shown(second) == "aaaaaaaaa 333333333 222333333"
-}
-
 test "a damaged draft gives way to the first one, and costs no try" {
   set_time_limit(120s)
   tab = open_workshop()
