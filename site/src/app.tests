@@ -102,17 +102,6 @@ fn ink_around(tab: BrowserTab, canvas: Str, y: F64) -> List<Bool> {
   })
 }
 
-test "a double click on the winning turn doesn't skip the ending" {
-  tab = open_game()
-  tab.set_reduced_motion(true)
-  tab.set_frame_rate(60)
-  button = tab.bounding_box("Turn B down")
-  tab.point_at("Turn B down", button.width - 40.0, button.height / 2.0)
-  tab.double_click("Turn B down")
-  wait(50ms)
-  expect tab.is_visible("Film 1 of 18") and tab.is_visible("Next film")
-}
-
 test "the widest controls fit a small phone" {
   tab = open_game()
   tab.resize(320, 640)

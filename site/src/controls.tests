@@ -52,14 +52,6 @@ test "dipping again starts over, and can be undone too" {
   expect film_colors(tab) == "221 432 643"
 }
 
-test "a double click on Next film doesn't spend a turn of the new film" {
-  tab = open_game()
-  turn(tab, "B")
-  wait(2s)
-  tab.double_click("Next film")
-  expect tab.is_visible("Film 2 of 18") and turns_taken(tab) == "0"
-}
-
 test "Turns counts those taken back, and the reminder of a shorter way doesn't" {
   tab = open_game()
   turn(tab, "C")

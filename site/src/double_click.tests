@@ -1,7 +1,12 @@
-// One double click takes at most one turn.
+// One double click takes at most one turn, and its second half never works whatever the first half
+// has brought under the pointer.
 import random
-import test_tabs { BrowserTab, css, wait }
-import ./playing { ending, film_open, open_film, turns_taken }
+import test_tabs { BrowserTab, css, role, wait }
+import ./collecting { film_removed, listed, open_with_three_films, question_about_two }
+import ./making { draft_shown, make_film }
+import ./playing {
+  choose_film, ending, film_open, open_film, open_game, open_slow_game, turn, turns_taken,
+}
 import ./pointer { Hand, Spot, bead_spot, middle_of }
 
 with test_tabs
@@ -90,4 +95,151 @@ test "a click 30 px along a turn button counts, and so do both halves of a doubl
   expect film_open(tab) == "Undertow C 2"
   tab.double_click("Undo")
   expect film_open(tab) == "Undertow A 2"
+}
+
+test "a double click on the winning turn doesn't skip the ending" {
+  tab = open_game()
+  tab.set_reduced_motion(true)
+  tab.set_frame_rate(60)
+  button = tab.bounding_box("Turn B down")
+  tab.point_at("Turn B down", button.width - 40.0, button.height / 2.0)
+  tab.double_click("Turn B down")
+  wait(50ms)
+  expect tab.is_visible("Film 1 of 18") and tab.is_visible("Next film")
+}
+
+test "a double click on Next film doesn't spend a turn of the new film" {
+  tab = open_game()
+  turn(tab, "B")
+  wait(2s)
+  tab.double_click("Next film")
+  expect tab.is_visible("Film 2 of 18") and turns_taken(tab) == "0"
+}
+
+test "a double click on a film doesn't tap the bead that lies behind it" {
+  tab = open_game()
+  tab.click("Films")
+  tab.point_at("Sunrise, 0 stars", 45.0, 159.0)
+  tab.double_click("Sunrise, 0 stars")
+  expect tab.is_visible("Film 10 of 18")
+  expect turns_taken(tab) == "0"
+}
+
+test "a double press on a dialog or beside it never reaches a bead, but a later press does" {
+  set_time_limit(5m)
+  (hand, width, film) = each((Hand.mouse, 1280, "Trefoil"), (Hand.finger, 390, "Undertow"))
+  key = each("g", "?")
+  (tab, board) = open_film(film, "")
+  tab.resize(width, 800)
+  for side in 1..board.sides {
+    spent = turns_taken(tab)
+    tab.press(key)
+    place = bead_spot(tab, side, sides: board.sides)
+    hand.click(tab, place.on_top(tab))
+    wait(200ms)
+    hand.click(tab, place.moved(3.0, -2.0).on_top(tab))
+    if tab.is_visible(role(:dialog)) { tab.press("escape") }
+
+    // The first press may have opened another film.
+    is_elsewhere = tab.texts(css(".heading h2")) != [film]
+    expect turns_taken(tab) == if is_elsewhere { "0" } else { spent }
+    wait(600ms)
+    if is_elsewhere {
+      choose_film(tab, film)
+      wait(600ms)
+    }
+
+    before = turns_taken(tab).to_int() else panic("Turns is a number")
+    hand.click(tab, place)
+    expect turns_taken(tab) == "{before + 1}"
+    tab.press("z")
+    wait(600ms)
+  }
+}
+
+test "a quick press on another bead counts, just after a press has closed a dialog" {
+  (tab, _) = open_film("Sunset", "")
+  tab.press("?")
+  Hand.mouse.click(tab, bead_spot(tab, 3).on_top(tab))
+  Hand.mouse.click(tab, bead_spot(tab, 1).on_top(tab))
+  expect tab.name_of(css("#film")).contains("side B lowest")
+}
+
+test "a press that closes a dialog guards a bead 30 px away, but not one 50 px away" {
+  (above, shown) = each((30.0, "Undertow A 0"), (50.0, "Undertow D 1"))
+  (tab, _) = open_film("Undertow", "")
+  tab.resize(1280, 800)
+  tab.click("How to play")
+  wait(600ms)
+  bead = bead_spot(tab, 3)
+  Hand.mouse.click(tab, bead.moved(0.0, -above).on_top(tab))
+  expect not tab.is_visible(role(:dialog))
+  wait(200ms)
+  Hand.mouse.click(tab, bead)
+  expect film_open(tab) == shown
+}
+
+test "a double click that opens the workshop neither closes it nor paints" {
+  set_time_limit(120s)
+  tab = open_game()
+  (button, picture) = each(("Make a film", "333333333"), ("Edit a copy", "234234234"))
+  tab.double_click(button)
+  expect draft_shown(tab) == "aaaaaaaaa 333333333 {picture}"
+}
+
+test "a double click on Remove film removes nothing" {
+  set_time_limit(5m)
+  tab = open_with_three_films()
+  choose_film(tab, "Two")
+  tab.double_click("Remove film")
+  expect tab.is_visible(question_about_two) and not tab.is_visible(film_removed)
+  tab.reload()
+  expect listed(tab) == ["1. One", "2. Two", "3. Three"]
+}
+
+test "a double press on Remove film doesn't answer, even where Remove appears under it" {
+  set_time_limit(5m)
+  hand = each(Hand.mouse, Hand.finger)
+  tab = open_slow_game()
+  make_film(tab, "W".repeat(24), "444 243 222")
+  tab.resize(320, 256)
+  tab.scroll_by(css(".heading"), 0.0, 2000.0)
+  wait(600ms)
+  place = Spot { target: css(".remove"), x: 233.0, y: 3.0 }
+
+  // The browser counts a mouse's clicks, and only `double_click` has it count to two.
+  if hand == :mouse {
+    tab.point_at(place.target, place.x, place.y)
+    tab.double_click("Remove film")
+  } else {
+    hand.click(tab, place)
+    wait(200ms)
+    hand.click(tab, place.on_top(tab))
+  }
+
+  expect tab.is_visible("Keep") and not tab.is_visible("Film removed.")
+  wait(600ms)
+  hand.click(tab, place.on_top(tab))
+  expect tab.is_visible("Film removed.")
+}
+
+test "a double press on the question about removing a film never grabs the wand" {
+  set_time_limit(5m)
+  hand = each(Hand.mouse, Hand.finger)
+  tab = open_slow_game()
+  make_film(tab, "Mine", "444 243 222")
+  wait(600ms)
+
+  // Keep lies over side B.
+  for (pause, shown) in [(200ms, "Mine A 0"), (600ms, "Mine B 1")] {
+    tab.press_in("Remove film", "enter")
+    wait(600ms)
+    place = middle_of(tab, "Keep").within(tab, css("#film"))
+    hand.click(tab, place.on_top(tab))
+    wait(pause)
+    hand.put_down(tab, place)
+    hand.drag_to(tab, bead_spot(tab, 0))
+    hand.lift(tab)
+    expect film_open(tab) == shown
+  }
 }

@@ -106,15 +106,6 @@ test "a save that makes no sense starts from the first film" {
   expect tab.is_visible("You have 0 of 54 stars.")
 }
 
-test "a double click on a film doesn't tap the bead that lies behind it" {
-  tab = open_game()
-  tab.click("Films")
-  tab.point_at("Sunrise, 0 stars", 45.0, 159.0)
-  tab.double_click("Sunrise, 0 stars")
-  expect tab.is_visible("Film 10 of 18")
-  expect turns_taken(tab) == "0"
-}
-
 test "each film's picture has a dot of its goal's color where each patch lies" {
   set_time_limit(5m)
   tab = open_game()

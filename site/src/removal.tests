@@ -10,7 +10,7 @@ with test_tabs
 
 const all_three: List<Text> = ["1. One", "2. Two", "3. Three"]
 
-test "only your films offer Remove film, and Keep, Escape or a double click removes nothing" {
+test "only your films offer Remove film, and Keep or Escape removes nothing" {
   set_time_limit(5m)
   tab = open_with_three_films()
   choose_film(tab, "Sash")
@@ -23,8 +23,6 @@ test "only your films offer Remove film, and Keep, Escape or a double click remo
     expect not is_asking(tab) and film_open(tab) == "Two A 0" and listed(tab) == all_three
   }
 
-  tab.double_click("Remove film")
-  expect tab.is_visible(question_about_two) and not tab.is_visible(film_removed)
   tab.reload()
   expect listed(tab) == all_three
 }

@@ -6,7 +6,7 @@ import ./making {
   draft_shown, draw, open_workshop, patch_of, shown_in, undo_in_workshop, verdict_shown,
 }
 import ./model { board_of }
-import ./playing { choose_film, open_game, turn, turns_taken }
+import ./playing { choose_film, turn, turns_taken }
 
 with test_tabs
 
@@ -204,14 +204,6 @@ test "Undo takes back a copy, a new wand and each stroke, and skips what changed
   tab.reload()
   tab.click("Make a film")
   expect draft_shown(tab) == first_draft
-}
-
-test "a double click that opens the workshop neither closes it nor paints" {
-  set_time_limit(120s)
-  tab = open_game()
-  (button, picture) = each(("Make a film", "333333333"), ("Edit a copy", "234234234"))
-  tab.double_click(button)
-  expect draft_shown(tab) == "aaaaaaaaa 333333333 {picture}"
 }
 
 test "the workshop survives random use" {
