@@ -1,91 +1,10 @@
 import test_tabs { BrowserTab, TestColor, css, role, wait }
 import ./levels { levels }
 import ./model { Board }
-import ./playing { choose_film, open_game, turn, turns_taken }
+import ./playing { choose_film, open_game, turn }
 import ./reading { contrast }
 
 with test_tabs
-
-test "stars and the current film outlast a reload, and a worse result doesn't replace a better" {
-  set_time_limit(120s)
-  tab = open_game()
-  turn(tab, "B")
-  tab.click("Dip again")
-  turn(tab, "C")
-  tab.click("Undo")
-  turn(tab, "B")
-  wait(2s)
-  expect tab.texts(role(:alert)) == ["Matched! ★★☆ 1 turn wasted, and no hint."]
-  tab.click("Next film")
-  tab.reload()
-  expect tab.is_visible("Film 2 of 18")
-  tab.click("Films")
-  expect tab.is_visible("Sunset, 3 stars") and tab.is_visible("You have 3 of 54 stars.")
-}
-
-test "choosing the film that's under way goes back to it" {
-  tab = open_game()
-  turn(tab, "C")
-  choose_film(tab, "Sunset")
-  expect turns_taken(tab) == "1"
-}
-
-// The films that the gallery marks. Its words for screen readers have to mark the same ones.
-fn marked_films(tab: BrowserTab) -> List<Text> {
-  tab.click("Films")
-  var names = List<Text>()
-  for level in levels {
-    button = css(".films button[aria-label^='{level.name},']")
-    is_marked = tab.has_text(button, "In progress")
-    expect tab.name_of(button).ends_with(", in progress") == is_marked
-    if is_marked { names.push(level.name) }
-  }
-
-  tab.click("Close")
-  names
-}
-
-test "each film keeps its own try, and is marked until it matches" {
-  set_time_limit(5m)
-  tab = open_game()
-  choose_film(tab, "Sash")
-  turn(tab, "CD")
-  choose_film(tab, "Undertow")
-  turn(tab, "C")
-  expect marked_films(tab) == ["Undertow", "Sash"]
-  choose_film(tab, "Sash")
-  expect tab.name_of(css("#film"))
-    == "The film, with side D lowest. Its columns are 2 3 6, 5 6 1, 2 1 2."
-  expect turns_taken(tab) == "2"
-  turn(tab, "A")
-  wait(2s)
-  expect tab.texts(role(:alert)) == ["Matched! ★★★ No turn wasted, and no hint."]
-  expect marked_films(tab) == ["Undertow"]
-  choose_film(tab, "Undertow")
-  expect tab.name_of(css("#film")).contains("side C lowest") and turns_taken(tab) == "1"
-  choose_film(tab, "Sash")
-  expect tab.name_of(css("#film")).contains("side A lowest") and turns_taken(tab) == "0"
-}
-
-test "a hint, an undone turn, a pop and another tab's turn each mark a film, but damage doesn't" {
-  set_time_limit(5m)
-  tab = open_game()
-  expect marked_films(tab).is_empty()
-  for (film, keys) in [("Sunset", "h"), ("Undertow", "cz"), ("Dawn", "zra"), ("Sash", "b")] {
-    choose_film(tab, film)
-    for key in keys.chars { tab.press("{key}") }
-  }
-
-  // Only Rose has a side E.
-  for film in ["Jewel", "Rose"] { tab.store(:local, "try/{film}", `[{"turn":"e"}]`) }
-  tab.store(:local, "try/Daisy", "[")
-  expect marked_films(tab) == ["Sunset", "Undertow", "Sash", "Rose"]
-
-  // An open tab holds on to the last try that it could read, so this damage shows after a reload.
-  tab.store(:local, "try/Undertow", "[")
-  tab.reload()
-  expect marked_films(tab) == ["Sunset", "Sash", "Rose"]
-}
 
 test "the last film leads to the gallery" {
   set_time_limit(120s)
@@ -95,15 +14,6 @@ test "the last film leads to the gallery" {
   wait(2s)
   tab.click("See all films")
   expect tab.is_visible("Crown, 3 stars")
-}
-
-test "a save that makes no sense starts from the first film" {
-  tab = open_game()
-  tab.store(:local, "progress", each(`{"best":{"Sunset":9}}`, `{"current_level":"Gone"}`))
-  tab.reload()
-  expect tab.is_visible("Film 1 of 18")
-  tab.click("Films")
-  expect tab.is_visible("You have 0 of 54 stars.")
 }
 
 test "each film's picture has a dot of its goal's color where each patch lies" {

@@ -3,6 +3,7 @@ import test_tabs { BrowserTab, css, open_blank_tab, wait }
 import ./levels { levels }
 import ./model { Board }
 
+pub const fresh_sash = "The film, with side A lowest. Its columns are 3 2 1, 4 3 2, 3 5 5."
 pub const full_notice = "Your changes couldn't be saved on this device."
 
 pub fn open_game() -> BrowserTab {

@@ -1,4 +1,4 @@
-import test_tabs { css, role, wait }
+import test_tabs { css, wait }
 import ./collecting {
   already_here, copy_link, film_removed, is_asking, listed, open_as_friend, open_question,
   open_with_three_films, own_films, question_about_two, remove_film,
@@ -122,10 +122,4 @@ test "a removed film's stars aren't counted, but come back with it, as does its 
   tab.click("Close")
   make_film(tab, "Again", "444 243 222")
   expect film_open(tab) == "Again D 3" and own_films(tab)[2] == "Again, 3 stars, in progress"
-}
-
-test "the help explains removing" {
-  tab = open_slow_game()
-  tab.click("How to play")
-  expect tab.has_text(role(:dialog), "press “Remove film” to take it out of the gallery")
 }

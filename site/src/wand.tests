@@ -4,9 +4,9 @@ import ./helpers { sketched }
 import ./levels { levels }
 import ./making { draw, save_as }
 import ./model { Board, board_of }
-import ./playing { choose_film, ending, open_film, open_game }
+import ./playing { choose_film, ending, open_film, open_game, turn }
 import ./reading { text_at }
-import ./screen { has_color, patch_color }
+import ./screen { color_on, has_color, patch_color }
 
 with test_tabs
 
@@ -83,4 +83,12 @@ test "each bead has its side's letter, counterclockwise from the lowest, which a
     expect text_at(tab, css("#film"), x, y, 0.1, 1, alphabet: :letters) == "{Char(letter)}"
     expect has_color(tab, css("#film"), x, y - 0.06, (244, 240, 255)) == (index == 0)
   }
+}
+
+test "a white thread is painted where the liquid pools, and turns with the wand" {
+  tab = open_game()
+  choose_film(tab, "Ribbons")
+  turn(tab, "B")
+  wait(2s)
+  expect [-0.184, 0.184].map(x => color_on(tab, css("#film"), x, 0.0) == "6") == [false, true]
 }
