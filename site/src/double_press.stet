@@ -1,6 +1,5 @@
-// Keeps the second half of a double click or tap from turning the wand. Stet does that for a button
-// that has appeared under the pointer, but not for a canvas, or for a button that was already
-// there.
+// Keeps the second half of a double click or tap from turning the wand. Stet guards a button that
+// has just appeared under the pointer, but not a canvas, or a button that was there all along.
 
 const double_press_ms = 500.0
 

@@ -27,8 +27,7 @@ pub type Puzzle {
   pub readonly design: Design,
   pub readonly par: Par,
   pub readonly id: Text,
-  // What its stars and its try are kept under: its name if it's one of the 18, and otherwise its
-  // id.
+  // What its stars and its try are kept under. The 18 use their names, and the rest their ids.
   pub readonly saved_as: Text,
 }
   // Wherever it came from, it can be matched in its par, and in no fewer turns.
